@@ -1,0 +1,37 @@
+fn read(typed: Str) -> Text? { Address.read(typed)?.text }
+
+test "a whole address is kept as it was typed" {
+  typed = each(
+    "https://example.org/A?b=1&c=2",
+    "http://example.org",
+    "mailto:tom@example.org",
+    "tel:+441632960123",
+    "*|UNSUB|*",
+    `{{list.unsubscribe}}`,
+  )
+  expect read(typed) == typed
+}
+
+test "what people leave out is added" {
+  expect read(" example.org/seeds ") == "https://example.org/seeds"
+  expect read("example.org:8080/@tom") == "https://example.org:8080/@tom"
+  expect read("tom@example.org?subject=Stop") == "mailto:tom@example.org?subject=Stop"
+  expect read("HTTPS://example.org/Seeds") == "https://example.org/Seeds"
+}
+
+test "anything else is refused" {
+  typed = each(
+    "",
+    "seeds",
+    "seeds.",
+    "https://",
+    "/local/path.html",
+    "example.org/two words",
+    "https://example.org/\n[2] https://forged.example",
+    "javascript:alert(document.cookie)",
+    " JavaScript:alert(1)",
+    "java\tscript:alert(1)",
+    "data:text/html,<b>.",
+  )
+  expect read(typed) is none
+}
