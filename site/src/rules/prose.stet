@@ -1,0 +1,105 @@
+// Text with bold words and links. Those are kept beside the text and not written in it, so no
+// character that someone types has a special meaning.
+import ./address { Address }
+import ./stretch { Edit, Stretch }
+
+// The address is kept as it's typed, which may be only half of one.
+pub data Link { over: Stretch, address: Text = "" }
+
+pub data Prose { text: Text = "", bold: List<Stretch> = [], links: List<Link> = [] }
+
+// Some words on one line, which all look the same and lead to the same place.
+pub data Phrase { words: Text, link: Address? = none, is_bold: Bool = false }
+
+// Takes a field's new text, and keeps the bold and the links on the words that they were on.
+pub fn Prose.retype(edit self, text: Str, caret: Size) {
+  claim @text == text
+
+  change = Edit.between(@text.char_list(), text.char_list(), caret)
+  @bold = @bold.filter_map(part => part.after(change))
+  @links = @links.filter_map(link => some(Link { ..link, over: try link.over.after(change) }))
+  @text = text
+}
+
+fn Prose.is_bold_at(self, position: Int) -> Bool { @bold.any(part => part.has(position)) }
+
+// Makes the selection bold, unless it starts in bold, and then makes it ordinary.
+pub fn Prose.toggle_bold(edit self, selection: Stretch) {
+  claim @text == old @text
+
+  was_bold = @is_bold_at(selection.from)
+  @bold = @bold.flat_map(part => part.without(selection))
+  if not was_bold { @bold.push(selection) }
+}
+
+// Links the selection, in place of any links that it touches. Returns the new link's index.
+pub fn Prose.add_link(edit self, selection: Stretch) -> Size {
+  claim @text == old @text
+
+  address: Text = @links.first_where(link => link.over.overlaps(selection))?.address else ""
+  @links.retain(link => not link.over.overlaps(selection))
+  index = @links.count(link => link.over.from < selection.from)
+  @links.insert(index, Link { over: selection, address })
+  index
+}
+
+pub fn Prose.words_in(self, part: Stretch) -> Str {
+  @text.first_chars(part.to).trim_prefix(@text.first_chars(part.from))
+}
+
+// Leaves out the spaces at a selection's ends, which a double click often takes in.
+pub fn Prose.tightened(self, selection: Stretch) -> Stretch? {
+  words = @words_in(selection)
+  if words.is_blank() { return none }
+
+  from = selection.from + words.size - words.trim_start().size
+  Stretch { from, to: from + words.trim().char_count() }
+}
+
+// A part of the text over which neither the weight nor the link changes. `link` is an index.
+pub data Run { text: Text, is_bold: Bool, link: Size? }
+
+pub fn Prose.runs(self) -> List<Run> {
+  var runs = List<Run>()
+  for position, character in @text.char_list() {
+    link = @links.find_where(it => it.over.has(position))
+
+    // A link is bold as a whole or not at all, so that it stays one link with one footnote.
+    is_bold = @is_bold_at(if link is some(index) { @links[index].over.from } else { position })
+    if not (runs.last() is some(last) and last.is_bold == is_bold and last.link == link) {
+      runs.push(Run { text: "", is_bold, link })
+    }
+
+    runs[runs.size - 1].text.push_char(character)
+  }
+
+  runs
+}
+
+// The phrases on each line of the text. A blank line has none.
+pub fn Prose.lines(self) -> List<List<Phrase>> {
+  var lines: List<List<Phrase>> = [[]]
+  for run in @runs() {
+    address = if run.link is some(index) { @links[index].address[..] } else { "" }
+    for number, part in run.text.split('\n').list() {
+      if number > 0 { lines.push([]) }
+      if not part.is_empty() {
+        lines[lines.size - 1].push(Phrase(part, address, run.is_bold))
+      }
+    }
+  }
+
+  for edit line in lines {
+    if line.all(phrase => phrase.words.is_blank()) { line.clear() }
+  }
+
+  lines
+}
+
+// Mail programs disagree about control characters, so each becomes a space. If the address isn't
+// one, or there's nothing to click on, the words are left unlinked.
+pub fn Phrase.new(typed: Str, address: Str = "", is_bold: Bool = false) -> Phrase {
+  words = Text.from_chars(typed.char_list().map(it => if it < ' ' { ' ' } else { it }))
+  link = if words.is_blank() { none } else { Address.read(address) }
+  Phrase { words, link, is_bold }
+}

@@ -1,0 +1,72 @@
+// The link is on "here".
+fn invitation() -> Prose {
+  link = Link { over: Stretch { from: 7, to: 11 }, address: "example.org" }
+  Prose { text: "🌱 Sign here today", links: [link] }
+}
+
+// `typed` has a bar where the caret ends up.
+fn linked_after(typed: Str) -> List<Text> {
+  var prose = invitation()
+  prose.retype(typed.replace("|", ""), typed.cut('|').0.char_count())
+  prose.links.map(link => copy prose.words_in(link.over))
+}
+
+fn bold_words(prose: Prose) -> List<Text> {
+  prose.runs().filter(run => run.is_bold).map(run => run.text)
+}
+
+test "a link stays on its words while the text around them changes" {
+  typed = each(
+    "🌱 Do s|ign here today",
+    "|Sign here today",
+    "🌱 Sign h|here today",
+    "🌱 Sign heree| today",
+    "🌱 Sign here|",
+  )
+  expect linked_after(typed) == ["here"]
+}
+
+test "a link takes in edits to its own words, and goes when they do" {
+  expect linked_after("🌱 Sign hee|re today") == ["heere"]
+  expect linked_after("🌱 Sign up| today") == ["up"]
+  expect linked_after("🌱 Sign he|day") == ["he"]
+  expect linked_after("🌱 Si|re today") == ["re"]
+  expect linked_after("🌱 Sign | today") == []
+  expect linked_after("Something else altogether|") == []
+}
+
+test "an edit accounts for every character" (before: List<Char>, after: List<Char>, caret: u8) {
+  change = Edit.between(before, after, caret)
+  (from, to) = (change.removed.from, change.removed.to)
+  expect before[..from] + after[from..from + change.added_count] + before[to..] == after
+}
+
+test "bold can be taken off the middle of a stretch" {
+  var prose = Prose { text: "one two three" }
+  prose.toggle_bold(Stretch { from: 0, to: 13 })
+  prose.toggle_bold(Stretch { from: 3, to: 8 })
+  expect bold_words(prose) == ["one", "three"]
+}
+
+test "a link that's partly bold is still one link" {
+  var prose = invitation()
+  prose.toggle_bold(Stretch { from: 2, to: 9 })
+  expect bold_words(prose) == ["Sign ", "here"]
+}
+
+test "links are kept in reading order, and a wider one keeps the address" {
+  var prose = invitation()
+  expect prose.add_link(Stretch { from: 0, to: 1 }) == 0
+  expect prose.add_link(Stretch { from: 2, to: 11 }) == 1
+  expect prose.links.map(link => link.address) == ["", "example.org"]
+}
+
+test "a selection loses the spaces at its ends" {
+  expect invitation().tightened(Stretch { from: 1, to: 7 }) == Stretch { from: 2, to: 6 }
+  expect invitation().tightened(Stretch { from: 1, to: 2 }) is none
+}
+
+test "lines are split, blank ones are empty, and control characters are spaces" {
+  lines = Prose { text: "**a**\tb\n \n<i>c" }.lines()
+  expect lines == [[Phrase { words: "**a** b" }], [], [Phrase { words: "<i>c" }]]
+}

@@ -1,0 +1,57 @@
+// Stretches of a text, and how they move when the text is edited.
+
+// The characters from `from` up to, but not including, `to`.
+pub data Stretch { from: Size, to: Size }
+
+pub fn Stretch.is_empty(self) -> Bool { @from >= @to }
+
+pub fn Stretch.has(self, position: Int) -> Bool { @from <= position < @to }
+
+pub fn Stretch.overlaps(self, other: Stretch) -> Bool { @from < other.to and other.from < @to }
+
+pub fn Stretch.without(self, hole: Stretch) -> List<Stretch> {
+  before = Stretch { from: @from, to: min(@to, hole.from) }
+  after = Stretch { from: max(@from, hole.to), to: @to }
+  [before, after].filter(part => not part.is_empty())
+}
+
+// One edit of a text, which replaced the characters in `removed` with some others.
+pub data Edit { removed: Stretch, added_count: Size }
+
+// Works out the edit from its result. Typing an "h" just before or just after another gives the
+// same text, so the caret, which ends up after whatever was added, settles which it was.
+pub fn Edit.between(before: [Char], after: [Char], caret: Size) -> Edit {
+  shorter = min(before.size, after.size)
+
+  var kept_at_end = 0
+  while kept_at_end < min(shorter, after.size - caret)
+      and before[before.size - 1 - kept_at_end] == after[after.size - 1 - kept_at_end] {
+    kept_at_end += 1
+  }
+
+  var from = 0
+  while from < shorter - kept_at_end and before[from] == after[from] { from += 1 }
+
+  Edit {
+    removed: Stretch { from, to: before.size - kept_at_end },
+    added_count: after.size - kept_at_end - from,
+  }
+}
+
+// Where the same words are after an edit, or none if they're all gone. What's typed inside a
+// stretch joins it, and what's typed at either end doesn't.
+pub fn Stretch.after(self, change: Edit) -> Stretch? {
+  removed = change.removed
+  if @to <= removed.from { return self }
+
+  added_end = removed.from + change.added_count
+  shift = added_end - removed.to
+  if @from >= removed.to { return Stretch { from: @from + shift, to: @to + shift } }
+
+  moved = Stretch {
+    from: if @from <= removed.from { @from } else { added_end },
+    to: if @to >= removed.to { @to + shift } else { removed.from },
+  }
+
+  if moved.is_empty() { none } else { moved }
+}
