@@ -1,0 +1,59 @@
+// The things that a newsletter is made of, as they were typed.
+import ./prose { Prose }
+
+// A label is a small line above a title, such as a date.
+pub data Heading { label: Text = "", title: Text = "", is_large: Bool = false }
+pub data Story { label: Text = "", title: Text = "", body: Prose = Prose {} }
+pub data Quote { words: Text = "", speaker: Text = "" }
+pub data Button { label: Text = "", address: Text = "" }
+pub data Unsubscribe { reason: Prose = Prose {}, label: Text = "", address: Text = "" }
+
+pub type Block =
+  | heading(Heading)
+  | story(Story)
+  | list(Prose)
+  | quote(Quote)
+  | button(Button)
+  | divider
+
+// A block in a column. Its id is unique within its row.
+pub data Entry { key id: Int, block: Block }
+
+pub table Split | label: Str   | percents: List<Int> {
+  halves        | "Two equal"  | [50, 50]
+  wide_left     | "Wide left"  | [64, 36]
+  wide_right    | "Wide right" | [36, 64]
+  thirds        | "Three"      | [33, 34, 33]
+}
+
+pub data Columns { split: Split, stacks: List<List<Entry>> }
+  where stacks.size == split.percents.size
+
+// If there's no longer a third column, its blocks go to the foot of the second.
+pub fn Columns.with_split(self, split: Split) -> Columns {
+  claim result.split == split
+  claim result.stacks.flat_map(stack => stack) == @stacks.flat_map(stack => stack)
+
+  stacks: List<List<Entry>> = match (@stacks.size, split.percents.size) {
+    (2, 3) => [@stacks[0], @stacks[1], []]
+    (3, 2) => [@stacks[0], @stacks[1] + @stacks[2]]
+    else => @stacks
+  }
+
+  Columns { split, stacks }
+}
+
+pub fn Columns.add(edit self, column: Size, block: Block) -> Int {
+  id = (@stacks.flat_map(stack => stack.map(entry => entry.id)).max() else 0) + 1
+  @stacks[column].push(Entry { id, block })
+  id
+}
+
+pub fn Columns.replace(edit self, id: Int, block: Block) {
+  @stacks =
+    @stacks.map(stack => stack.map(it => if it.id == id { Entry { id, block } } else { it }))
+}
+
+pub fn Columns.remove(edit self, id: Int) {
+  @stacks = @stacks.map(stack => stack.filter(entry => entry.id != id))
+}
