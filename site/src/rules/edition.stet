@@ -1,0 +1,68 @@
+// An edition as it's exported, which remembers the row that each of its bytes came from.
+
+// A piece with no row is part of the frame around the rows.
+pub data Piece { row: Int? = none, text: Text }
+
+pub spec fn joined(pieces: [Piece]) -> [u8] { pieces.flat_map(piece => piece.text.bytes) }
+
+// `ends` has the offset in `text` at which each piece ends.
+pub type Edition { pub readonly pieces: List<Piece>, pub readonly text: Text, ends: List<Size> }
+  claim @text.bytes == joined(@pieces)
+  claim @ends.size == @pieces.size
+  claim every index, end in @ends { end == joined(@pieces[..index + 1]).size }
+
+pub fn Edition.new(take pieces: List<Piece>) -> Edition {
+  claim result.pieces == pieces
+
+  var text = "", ends = List<Size>()
+  for index, piece in pieces {
+    invariant text.bytes == joined(pieces[..index]) and ends.size == index
+    invariant every done, end in ends { end == joined(pieces[..done + 1]).size }
+
+    text.add(piece.text)
+    ends.push(text.size)
+  }
+
+  Edition { pieces, text, ends }
+}
+
+pub fn Edition.byte_count(self) -> Size {
+  claim result == @text.bytes.size
+
+  @text.size
+}
+
+// How many bytes of the export come before this piece.
+pub fn Edition.start_of(self, index: Size) -> Size {
+  require index < @pieces.size
+  claim result == joined(@pieces[..index]).size
+
+  if index == 0 { 0 } else { @ends[index - 1] }
+}
+
+// Whether cutting the export off after `limit` bytes would lose any of this row.
+pub fn Edition.cuts(self, row: Int, limit: Int) -> Bool {
+  claim result == any index, piece in @pieces {
+    piece.row == row and joined(@pieces[..index + 1]).size > limit
+  }
+
+  for index, piece in @pieces {
+    if piece.row == row and @ends[index] > limit { return true }
+  }
+
+  false
+}
+
+// Whether someone who's shown only the first `limit` bytes gets every piece of this row, whole.
+pub spec fn arrives(edition: Edition, row: Int, limit: Int) -> Bool {
+  every index, piece in edition.pieces {
+    start = joined(edition.pieces[..index]).size
+    if piece.row == row {
+      appears_at(edition.text.bytes, piece.text.bytes, start) and start + piece.text.size <= limit
+    }
+  }
+}
+
+pub proof fn uncut_rows_arrive(edition: Edition, row: Int, limit: Int) {
+  claim arrives(edition, row, limit) == not edition.cuts(row, limit)
+}

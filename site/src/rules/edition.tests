@@ -1,0 +1,22 @@
+// Row 1 takes bytes 2 to 6, and row 2 takes 6 to 10 and then 11 to 13.
+fn example() -> Edition {
+  Edition([
+    Piece { text: "<>" },
+    Piece { row: 1, text: "olé" },
+    Piece { row: 2, text: "🌱" },
+    Piece { text: "\n" },
+    Piece { row: 2, text: "ok" },
+    Piece { text: "." },
+  ])
+}
+
+test "sizes and positions are in bytes, and not in characters" {
+  expect example().text == "<>olé🌱\nok."
+  expect example().byte_count() == 14
+  expect example().start_of(2) == 6
+}
+
+test "a row that ends exactly at the limit isn't cut" {
+  expect example().cuts(1, 5) and not example().cuts(1, 6)
+  expect example().cuts(2, 12) and not example().cuts(2, 13)
+}
