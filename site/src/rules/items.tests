@@ -1,0 +1,37 @@
+import ./blocks { Button, Columns, Entry, Heading, Story }
+
+fn outline(row: Row) -> List<Text> {
+  items = band_of(row).columns.flat_map(column => column.blocks.flat_map(block => block))
+  items.map(item => {
+    words = item.phrases.map(phrase => phrase.words).join("")
+    if item.is_tight { "tight {item.role.name}: {words}" } else { "{item.role.name}: {words}" }
+  })
+}
+
+test "a story has a label, a title and paragraphs, whose lines stay together" {
+  story = Story { label: "May", title: " Beans ", body: Prose { text: "\nOne\nTwo\n\n\nThree\n" } }
+  expect outline(Row { body: :single(:story(story)) }) == [
+    "label: May",
+    "tight subheading: Beans",
+    "paragraph: One",
+    "tight paragraph: Two",
+    "paragraph: Three",
+  ]
+}
+
+test "each column is read to its foot before the next" {
+  left: List<Entry> = [
+    Entry { id: 3, block: :heading(Heading { title: "A" }) },
+    Entry { id: 1, block: :button(Button { label: "B" }) },
+  ]
+  right: List<Entry> = [Entry { id: 2, block: :list(Prose { text: "C" }) }]
+  row = Row { body: :columns(Columns { split: :halves, stacks: [left, right] }) }
+  expect outline(row) == ["heading: A", "button: B", "bullet: C"]
+}
+
+test "a blank block says nothing, unless it's the unsubscribe block" {
+  expect outline(Row { body: :single(:story(Story { title: " " })) }) == []
+  expect outline(Row { body: :single(:button(Button { address: "example.org" })) }) == []
+  expect outline(Row { body: :unsubscribe(Unsubscribe { label: " " }) })
+    == ["small_print: Unsubscribe"]
+}
