@@ -1,0 +1,131 @@
+// The pieces that the HTML edition is made of, and the only code that turns them into bytes.
+import ./items { Wording }
+
+// There's no `a` or `href` here, so the only way to write a link is with a Wording.
+pub type Tag = html | head | meta | body | table | tr | td | div | h1 | h2 | h3 | p | b
+
+pub type Name =
+  | charset
+  | name
+  | content
+  | role
+  | width
+  | valign
+  | align
+  | cellpadding
+  | cellspacing
+  | style
+
+pub data Attribute { name: Name, value: Text }
+
+// Only Outlook reads what's between `outlook_start` and `outlook_end`. The style of a wording is
+// for its link, if it has one.
+pub type Token =
+  | doctype
+  | open(Tag, List<Attribute>)
+  | close(Tag)
+  | wording(Wording, style: Text)
+  | outlook_start
+  | outlook_end
+  | line_end
+
+pub spec fn said(tokens: [Token]) -> List<Wording> {
+  tokens.flat_map(token => if token is :wording(wording, _) { [wording] } else { [] })
+}
+
+pub fn write(tokens: [Token]) -> Text {
+  claim result.bytes == written(tokens)
+
+  var html = ""
+  for token in tokens { html.add(write_token(token)) }
+
+  html
+}
+
+fn write_token(token: Token) -> Text {
+  claim result.bytes == written_token(token)
+
+  match token {
+    :doctype => "<!doctype html>"
+    :open(tag, attributes) => "<{tag.name}{write_attributes(attributes)}>"
+    :close(tag) => "</{tag.name}>"
+    :wording(wording, style) => match wording.link {
+      some(address) =>
+        "<a href=\"{escape(address.text)}\" style=\"{escape(style)}\">{escape(wording.words)}</a>"
+      none => escape(wording.words)
+    }
+    :outlook_start => "<!--[if mso]>"
+    :outlook_end => "<![endif]-->"
+    :line_end => "\n"
+  }
+}
+
+fn write_attributes(attributes: [Attribute]) -> Text {
+  claim result.bytes == attributes.flat_map(written_attribute)
+
+  var html = ""
+  for attribute in attributes {
+    html.add(" {attribute.name.name}=\"{escape(attribute.value)}\"")
+  }
+
+  html
+}
+
+pub fn escape(text: Str) -> Text {
+  claim result.bytes == escaped(text.bytes)
+
+  var bytes = List<u8>()
+  for byte in text.bytes {
+    match byte {
+      '&' => bytes.extend("&amp;")
+      '<' => bytes.extend("&lt;")
+      '>' => bytes.extend("&gt;")
+      '"' => bytes.extend("&quot;")
+      else => bytes.push(byte)
+    }
+  }
+
+  bytes.utf8() else panic("only ASCII was replaced")
+}
+
+pub spec fn written(tokens: [Token]) -> [u8] { tokens.flat_map(written_token) }
+
+pub spec fn written_token(token: Token) -> List<u8> {
+  match token {
+    :doctype => tagged("!doctype html".bytes)
+    :open(tag, attributes) => tagged(tag.name.bytes + attributes.flat_map(written_attribute))
+    :close(tag) => tagged("/".bytes + tag.name.bytes)
+    :wording(wording, style) => match wording.link {
+      some(address) => tagged(
+        "a href=".bytes + quoted(address.text.bytes) + " style=".bytes + quoted(style.bytes)
+      )
+        + escaped(wording.words.bytes)
+        + "</a>".bytes
+      none => escaped(wording.words.bytes)
+    }
+    :outlook_start => tagged("!--[if mso]".bytes)
+    :outlook_end => tagged("![endif]--".bytes)
+    :line_end => "\n".bytes
+  }
+}
+
+pub spec fn tagged(inside: [u8]) -> [u8] { "<".bytes + inside + ">".bytes }
+
+pub spec fn quoted(value: [u8]) -> [u8] { "\"".bytes + escaped(value) + "\"".bytes }
+
+pub spec fn written_attribute(attribute: Attribute) -> List<u8> {
+  " {attribute.name.name}=".bytes + quoted(attribute.value.bytes)
+}
+
+pub spec fn escaped(text: [u8]) -> [u8] {
+  // Nothing that's typed can open a tag, close one or end an attribute.
+  claim every byte in result { byte is not '<' | '>' | '"' }
+
+  text.flat_map(byte => match byte {
+    '&' => "&amp;".bytes
+    '<' => "&lt;".bytes
+    '>' => "&gt;".bytes
+    '"' => "&quot;".bytes
+    else => [byte]
+  })
+}
