@@ -2,7 +2,7 @@
 import ./items { Wording }
 
 // There's no `a` or `href` here, so the only way to write a link is with a Wording.
-pub type Tag = html | head | meta | body | table | tr | td | div | h1 | h2 | h3 | p | b
+pub type Tag = html | head | meta | body | table | tr | td | div | h1 | h2 | h3 | p | ul | li | b
 
 pub type Name =
   | charset

@@ -1,0 +1,189 @@
+// Turns the layout into tokens, and puts the frame of a document around them.
+import ./items { Item, Role, said_by, said_by_item, wording_of }
+import ./layout { Cell, Lane, Node, said_by_node, said_by_nodes }
+import ./prose { Phrase }
+import ./styles { Look }
+import ./theme { Theme }
+import ./tokens { Attribute, Name, Tag, Token, said }
+
+// A table's role tells screen readers that it's only for layout.
+const table_attributes: List<Attribute> = [
+  attribute(:role, "presentation"), attribute(:cellpadding, "0"), attribute(:cellspacing, "0"),
+]
+
+const wide_table_attributes: List<Attribute> = table_attributes + [attribute(:width, "100%")]
+
+const paragraph_gap = 12
+
+// Outlook ignores max-width, so it alone gets a table of a fixed width around the sheet.
+pub fn frame_start(theme: Theme) -> List<Token> {
+  claim said(result) == []
+
+  backdrop = "background:{theme.palette.backdrop}"
+  [
+    :doctype,
+    :open(:html, []),
+    :open(:head, []),
+    :open(:meta, [attribute(:charset, "utf-8")]),
+    :open(:meta, [attribute(:name, "viewport"), attribute(:content, "width=device-width")]),
+    :close(:head),
+    :open(:body, [style("margin:0;{backdrop}")]),
+    :line_end,
+    :open(:table, wide_table_attributes),
+    :open(:tr, []),
+    :open(:td, [attribute(:align, "center"), style(backdrop)]),
+    :outlook_start,
+    :open(:table, table_attributes + [attribute(:width, "{styles.sheet_width}")]),
+    :open(:tr, []),
+    :open(:td, []),
+    :outlook_end,
+    :open(:table, wide_table_attributes + [style(styles.sheet())]),
+    :line_end,
+  ]
+}
+
+pub fn frame_end() -> List<Token> {
+  claim said(result) == []
+
+  table_end: List<Token> = [:close(:td), :close(:tr), :close(:table)]
+  [Token.close(:table)]
+    + for_outlook(table_end)
+    + table_end
+    + [:close(:body), :close(:html), :line_end]
+}
+
+// One row of the sheet, on a line of its own.
+pub fn row(cell: Cell, look: Look) -> List<Token> {
+  claim said(result) == said_by_nodes(cell.children)
+
+  table_row("{padding_of(cell)};{look.row()}", nodes_tokens(cell.children, look)) + [:line_end]
+}
+
+fn nodes_tokens(nodes: [Node], look: Look) -> List<Token> {
+  claim said(result) == said_by_nodes(nodes)
+
+  nodes.flat_map(node => node_tokens(node, look))
+}
+
+fn node_tokens(node: Node, look: Look) -> List<Token> {
+  claim said(result) == said_by_node(node)
+
+  match node {
+    :items(block) => block_tokens(block, look)
+    :wrapper(cells) => element(:table, wide_table_attributes, cells_tokens(cells, look))
+    :lanes(lanes) => outlook_table(lanes_tokens(lanes, look))
+  }
+}
+
+fn cells_tokens(cells: [Cell], look: Look) -> List<Token> {
+  claim said(result) == cells.flat_map(cell => cell.children.flat_map(it => said_by_node(it)))
+
+  var all = List<Token>()
+  for cell in cells {
+    all += table_row(padding_of(cell), nodes_tokens(cell.children, look))
+  }
+
+  all
+}
+
+fn lanes_tokens(lanes: [Lane], look: Look) -> List<Token> {
+  claim said(result) == lanes.flat_map(lane => lane.children.flat_map(it => said_by_node(it)))
+
+  var all = List<Token>()
+  for lane in lanes { all += lane_tokens(lane, look) }
+
+  all
+}
+
+// Outlook can't put divs side by side, so it alone gets a table with a cell around each.
+fn lane_tokens(lane: Lane, look: Look) -> List<Token> {
+  claim said(result) == said_by_nodes(lane.children)
+
+  for_outlook([:open(:td, [attribute(:width, "{lane.percent}%"), attribute(:valign, "top")])])
+    + element(:div, [style(styles.lane(lane.percent))], nodes_tokens(lane.children, look))
+    + for_outlook([:close(:td)])
+}
+
+fn outlook_table(lanes: [Token]) -> List<Token> {
+  claim said(result) == said(lanes)
+
+  for_outlook([:open(:table, wide_table_attributes), :open(:tr, [])])
+    + lanes
+    + for_outlook([:close(:tr), :close(:table)])
+}
+
+fn block_tokens(block: [Item], look: Look) -> List<Token> {
+  claim said(result) == said_by(block)
+
+  var all = List<Token>()
+  for index, item in block {
+    all += item_tokens(item, if index == 0 or item.is_tight { 0 } else { paragraph_gap }, look)
+  }
+
+  is_list = block.any(item => item.role is :bullet)
+  if is_list { element(:ul, [style(look.list())], all) } else { all }
+}
+
+fn item_tokens(item: Item, gap_above: Int, look: Look) -> List<Token> {
+  claim said(result) == said_by_item(item)
+
+  words = item.phrases.flat_map(phrase => phrase_tokens(phrase, look.link(item.role)))
+  if item.role is :button {
+    return button(words, item.phrases.any(it => it.link is not none), look)
+  }
+
+  margin: Text = if gap_above == 0 { "0" } else { "{gap_above}px 0 0" }
+  element(tag_for(item.role), [style("margin:{margin};{look.item(item.role)}")], words)
+}
+
+table tag_for(role: Role) -> Tag {
+  :title      => :h1
+  :heading    => :h2
+  :subheading => :h3
+  :bullet     => :li
+  :rule       => :div
+  else        => :p
+}
+
+// The padding is the link's, so that all of the button can be pressed. Outlook only pads cells.
+fn button(words: [Token], is_linked: Bool, look: Look) -> List<Token> {
+  claim said(result) == said(words)
+
+  padding = if is_linked { "mso-padding-alt" } else { "padding" }
+  alignment: List<Attribute> = if look.is_centered { [attribute(:align, "center")] } else { [] }
+  cell_style = "{look.item(:button)};{padding}:{styles.button_padding}"
+  element(:table, table_attributes + alignment, table_row(cell_style, words))
+}
+
+fn phrase_tokens(phrase: Phrase, link_style: Str) -> List<Token> {
+  claim said(result) == [wording_of(phrase)]
+
+  words: List<Token> = [:wording(wording_of(phrase), link_style)]
+  if phrase.is_bold { element(:b, [], words) } else { words }
+}
+
+fn table_row(cell_style: Str, inside: [Token]) -> List<Token> {
+  claim said(result) == said(inside)
+
+  element(:tr, [], element(:td, [style(cell_style)], inside))
+}
+
+fn element(tag: Tag, attributes: [Attribute], inside: [Token]) -> List<Token> {
+  claim said(result) == said(inside)
+
+  [Token.open(tag, attributes)] + inside + [Token.close(tag)]
+}
+
+// No words are ever hidden from other mail programs.
+fn for_outlook(inside: [Token]) -> List<Token> {
+  proved require said(inside) == []
+  claim said(result) == []
+
+  [Token.outlook_start] + inside + [Token.outlook_end]
+}
+
+fn padding_of(cell: Cell) -> Text { "padding:{cell.padding.vertical}px {cell.padding.sides}px" }
+
+fn style(value: Str) -> Attribute { attribute(:style, value) }
+
+fn attribute(name: Name, value: Str) -> Attribute { Attribute { name, value } }

@@ -1,0 +1,38 @@
+import html
+import ./blocks { Button, Columns, Entry, Heading }
+import ./prose { Prose }
+import ./rows { Row }
+
+fn markup_of(typed: Row) -> Text {
+  band = items.band_of(typed)
+  tokens.write(row(layout.merge(layout.lay_out(band)), Look(Theme {}, band)))
+}
+
+fn tag_names(markup: Str) -> Text {
+  html.tokens(markup)
+    .filter_map(it => if it is :start(tag) { some(tag.name) } else { none })
+    .join(" ")
+}
+
+test "a heading on a solid row is one cell, styled inline" {
+  heading = Row {
+    body: :single(:heading(Heading { title: "Hi" })),
+    tone: :solid,
+    is_centered: true,
+  }
+
+  expect markup_of(heading)
+    == `<tr><td style="padding:30px 32px;background:#2f6142;text-align:center">`
+      + `<h2 style="margin:0;font:bold 26px/32px Georgia,serif;color:#ffffff">Hi</h2>`
+      + "</td></tr>\n"
+}
+
+test "a column's blocks are the rows of a table, and a button is a table in one of those" {
+  left: List<Entry> = [
+    Entry { id: 1, block: :list(Prose { text: "Hoe\nSow" }) },
+    Entry { id: 2, block: :button(Button { label: "Go", address: "a.org" }) },
+  ]
+  markup = markup_of(Row { body: :columns(Columns { split: :wide_left, stacks: [left, []] }) })
+  expect tag_names(markup) == "tr td div table tr td ul li li tr td table tr td a div"
+  expect markup.contains(`<!--[if mso]><td width="36%" valign="top"><![endif]-->`)
+}
