@@ -1,0 +1,99 @@
+// Both editions of a newsletter. The claims here are the rules that the page promises to keep.
+import ./edition { Edition, Piece, arrives }
+import ./footnotes
+import ./items { Band, band_of }
+import ./layout
+import ./newsletter { Limit, Newsletter }
+import ./plain { Section }
+import ./reading
+import ./styles { Look }
+import ./tables
+import ./tokens { Token }
+
+// The tokens of one row, or of one end of the frame.
+pub data Markup { row: Int? = none, tokens: List<Token> }
+
+// `markup` has the start of the frame, then the rows, and then its end. `sections` has the rows.
+pub type Message {
+  pub readonly html: Edition,
+  pub readonly plain: Edition,
+  pub readonly markup: List<Markup>,
+  sections: List<Section>,
+  unsubscribe_row: Int,
+}
+  // Row by row, the editions have the same words and links in the same order. The frame has none.
+  claim @markup.size == @sections.size + 2
+  claim every index, section in @sections { agree(@markup[index + 1], section) }
+  claim tokens.said(@markup[0].tokens) == []
+    and tokens.said(@markup[@sections.size + 1].tokens) == []
+  // The exports are those rows written out, and nothing else.
+  claim @html.pieces.size == @markup.size
+  claim every index, piece in @html.pieces { is_written_from(piece, @markup[index]) }
+  claim footnotes.is_printout(@plain.pieces, @sections)
+  claim any section in @sections { section.row == @unsubscribe_row }
+
+spec fn agree(markup: Markup, section: Section) -> Bool {
+  markup.row == section.row and tokens.said(markup.tokens) == plain.said(section.parts)
+}
+
+// Reading the bytes as HTML finds just the words and links of the tokens, whatever was typed.
+spec fn is_written_from(piece: Piece, markup: Markup) -> Bool {
+  piece.row == markup.row
+    and piece.text.bytes == tokens.written(markup.tokens)
+    and reading.read(piece.text.bytes, :text) == markup.tokens.flat_map(reading.meaning)
+}
+
+pub fn compose(newsletter: Newsletter) -> Message {
+  claim result.sections.map(section => section.row) == newsletter.rows.all.map(row => row.id)
+  claim every row in newsletter.rows.all {
+    row.is_unsubscribe() == (row.id == result.unsubscribe_row)
+  }
+
+  var markup: List<Markup> = [Markup { tokens: tables.frame_start(newsletter.theme) }]
+  var sections = List<Section>()
+  for count, row in newsletter.rows.all {
+    invariant sections.size == count and markup.size == count + 1
+    invariant tokens.said(markup[0].tokens) == []
+    invariant every index, section in sections {
+      section.row == newsletter.rows.all[index].id and agree(markup[index + 1], section)
+    }
+
+    band = band_of(row)
+    markup.push(mark_up(band, newsletter))
+    sections.push(plain.section(band))
+  }
+
+  markup.push(Markup { tokens: tables.frame_end() })
+  Message {
+    html: Edition(markup.map(write)),
+    plain: Edition(footnotes.print(sections)),
+    markup,
+    sections,
+    unsubscribe_row: newsletter.rows.unsubscribe_id(),
+  }
+}
+
+fn mark_up(band: Band, newsletter: Newsletter) -> Markup {
+  claim result.row == band.row and tokens.said(result.tokens) == items.said_by_band(band)
+
+  nested = layout.lay_out(band)
+  cell = if newsletter.merges_wrappers { layout.merge(nested) } else { nested }
+  Markup { row: band.row, tokens: tables.row(cell, Look(newsletter.theme, band)) }
+}
+
+fn write(markup: Markup) -> Piece {
+  claim is_written_from(result, markup)
+
+  proof reading.reads_back(markup.tokens)
+  Piece { row: markup.row, text: tokens.write(markup.tokens) }
+}
+
+pub fn Message.loses_unsubscribe(self, limit: Limit) -> Bool {
+  // There's a warning unless a reader of either edition gets the whole unsubscribe block.
+  claim result
+    != (arrives(@html, @unsubscribe_row, limit) and arrives(@plain, @unsubscribe_row, limit))
+
+  proof edition.uncut_rows_arrive(@html, @unsubscribe_row, limit)
+  proof edition.uncut_rows_arrive(@plain, @unsubscribe_row, limit)
+  @html.cuts(@unsubscribe_row, limit) or @plain.cuts(@unsubscribe_row, limit)
+}
