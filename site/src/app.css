@@ -1,0 +1,1 @@
+.app { display: flex; flex-direction: column; height: 100dvh }

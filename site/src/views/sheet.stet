@@ -1,0 +1,59 @@
+// The HTML edition, as a mail program would show it.
+import browser
+import ../draft
+import ../rules/outline { Element, Shown }
+import ../rules/styles
+import ../rules/tokens { Token }
+
+pub view Sheet(is_narrow: Bool) {
+  <div
+    class="window"
+    class.phone={is_narrow}
+    style.background-color={draft.newsletter.theme.palette.backdrop}
+  >
+    <table class="sheet" role="presentation" on.mount={dress(element, styles.sheet())}>
+      <tbody>
+        for markup in draft.editions.markup if markup.row is not none key markup.row {
+          <SheetRow tokens={markup.tokens}/>
+        }
+      </tbody>
+    </table>
+  </div>
+}
+
+view SheetRow(tokens: [Token]) {
+  <Nodes nodes={outline.of(tokens)}/>
+}
+
+view Nodes(nodes: [Shown]) {
+  for index, node in nodes key index {
+    match node {
+      :element(it) => <Tagged it={it} key={it.style}/>
+      :anchor(it) => <a title={it.address} key={it.style} on.mount={dress(element, it.style)}>
+        <Nodes nodes={it.children}/>
+      </a>
+      :words(words) => <span>{words}</span>
+    }
+  }
+}
+
+view Tagged(it: Element) {
+  match it.tag {
+    :table => <table role="presentation" on.mount={dress(element, it.style)}>
+      <Nodes nodes={it.children}/>
+    </table>
+    :tr => <tr><Nodes nodes={it.children}/></tr>
+    :td => <td on.mount={dress(element, it.style)}><Nodes nodes={it.children}/></td>
+    :div => <div on.mount={dress(element, it.style)}><Nodes nodes={it.children}/></div>
+    :h1 => <h1 on.mount={dress(element, it.style)}><Nodes nodes={it.children}/></h1>
+    :h2 => <h2 on.mount={dress(element, it.style)}><Nodes nodes={it.children}/></h2>
+    :h3 => <h3 on.mount={dress(element, it.style)}><Nodes nodes={it.children}/></h3>
+    :p => <p on.mount={dress(element, it.style)}><Nodes nodes={it.children}/></p>
+    :ul => <ul on.mount={dress(element, it.style)}><Nodes nodes={it.children}/></ul>
+    :li => <li on.mount={dress(element, it.style)}><Nodes nodes={it.children}/></li>
+    :b => <b><Nodes nodes={it.children}/></b>
+    :html | :head | :meta | :body => {}
+  }
+}
+
+fn dress(element: HTMLElement, style: Str) { element.style.css_text = style }
