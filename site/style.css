@@ -3,3 +3,25 @@
 @palette { color: #24508f; gray: warm }
 
 :root { --font-size: 14px }
+
+/* Rows, and the blocks in a column, are both sortable lists of cards. */
+.cards { display: grid; grid-template-columns: minmax(0, 1fr); gap: 8px }
+
+.cards > li {
+  align-items: start;
+  gap: 0;
+  margin: 0;
+  padding: 0;
+  border: 1px solid var(--border);
+  border-radius: 10px;
+  background: var(--card);
+}
+
+.cards > li:has(.row-editor) { border-color: var(--primary); box-shadow: 0 3px 14px #0002 }
+.cards > li > button { margin: 15px 2px 0 }
+
+.fields { display: grid; grid-template-columns: minmax(0, 1fr); gap: 12px }
+
+/* The fields reach under the card's handle. */
+.row-editor { margin: 4px 12px 10px -16px }
+.tools { --gap: 4px }

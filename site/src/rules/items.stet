@@ -48,7 +48,7 @@ pub fn band_of(row: Row) -> Band {
   Band { row: row.id, tone: row.tone, is_centered: row.is_centered, columns: columns_of(row) }
 }
 
-fn columns_of(row: Row) -> List<Column> {
+pub fn columns_of(row: Row) -> List<Column> {
   match row.body {
     :single(block) => [Column { percent: 100, blocks: [block_items(block)] }]
     :unsubscribe(block) => [Column { percent: 100, blocks: [unsubscribe_items(block)] }]

@@ -77,3 +77,13 @@ pub fn Rows.move(edit self, id: Int, to: Size) {
   row = @all.remove(from)
   @all.insert(min(to, @all.size), row)
 }
+
+// A new row goes below the chosen one, or else at the foot. If the unsubscribe row is last, it
+// stays last.
+pub fn Rows.place_for_new(self, chosen: Int?) -> Size {
+  claim result <= @all.size
+
+  foot = if @unsubscribe_position() == @all.size - 1 { @all.size - 1 } else { @all.size }
+  position = @all.find_where(row => row.id == chosen) else return foot
+  min(position + 1, foot)
+}

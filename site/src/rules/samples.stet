@@ -17,7 +17,7 @@ pub fn example() -> Newsletter {
 
   for position, row in example_rows() { all.insert(position, row) }
 
-  Newsletter { rows: all, limit: 9000 }
+  Newsletter { rows: all, limit: 8000 }
 }
 
 fn example_rows() -> List<Row> {

@@ -1,4 +1,4 @@
-.preview { display: flex; flex: 1; flex-direction: column; min-height: 0 }
+.preview { display: flex; flex: 1; flex-direction: column; height: 100%; min-height: 0 }
 .preview :global([role=tablist]) { flex: none; margin: 0; padding-inline: 20px }
 .stage { flex: 1; margin: 0; padding: 0; overflow: auto; background: var(--muted) }
 .source { min-height: 100%; background: var(--background) }

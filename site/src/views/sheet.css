@@ -21,3 +21,7 @@
 /* The message is styled only by what's inline, as it would be in a mail program. */
 .sheet, .sheet * { all: revert }
 .sheet { width: 100%; margin-inline: auto; border-spacing: 0; text-wrap: wrap }
+
+.sheet tbody { position: relative; cursor: pointer; scroll-margin: 28px }
+.sheet tbody:hover { outline: 2px dashed #6b9be0; outline-offset: -2px }
+.sheet tbody.open { outline: 3px solid #4a86dd; outline-offset: -2px }

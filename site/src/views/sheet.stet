@@ -9,20 +9,22 @@ pub view Sheet(is_narrow: Bool) {
   <div
     class="window"
     class.phone={is_narrow}
-    style.background-color={draft.newsletter.theme.palette.backdrop}
+    style.background-color={draft.current.theme.palette.backdrop}
   >
     <table class="sheet" role="presentation" on.mount={dress(element, styles.sheet())}>
-      <tbody>
-        for markup in draft.editions.markup if markup.row is not none key markup.row {
-          <SheetRow tokens={markup.tokens}/>
-        }
-      </tbody>
+      for index, row in draft.current.rows.all {
+        <SheetRow id={row.id} tokens={draft.editions.markup[index + 1].tokens}/>
+      }
     </table>
   </div>
 }
 
-view SheetRow(tokens: [Token]) {
-  <Nodes nodes={outline.of(tokens)}/>
+view SheetRow(id: Int, tokens: [Token]) {
+  live nodes = outline.of(tokens)
+
+  <tbody id="shown-{id}" class.open={draft.open_row == id} on.click={draft.open(id)}>
+    <Nodes nodes={@nodes}/>
+  </tbody>
 }
 
 view Nodes(nodes: [Shown]) {

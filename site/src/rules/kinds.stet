@@ -1,0 +1,63 @@
+// How rows and blocks are named in the editor, and what a new one starts as.
+import ./blocks { Block, Button, Columns, Heading, Quote, Story }
+import ./items { Item }
+import ./prose { Prose }
+import ./rows { Body, Row }
+
+pub table Kind | label: Str {
+  heading      | "Heading"
+  story        | "Story"
+  button       | "Button"
+  list         | "List"
+  quote        | "Quote"
+  divider      | "Divider"
+}
+
+pub fn blank_block(kind: Kind) -> Block {
+  claim kind_of(result) == kind
+
+  match kind {
+    :heading => :heading(Heading {})
+    :story => :story(Story {})
+    :button => :button(Button {})
+    :list => :list(Prose {})
+    :quote => :quote(Quote {})
+    :divider => :divider
+  }
+}
+
+pub fn blank_columns() -> Body { :columns(Columns { split: :halves, stacks: [[], []] }) }
+
+pub fn kind_of(block: Block) -> Kind {
+  match block {
+    :heading(_) => :heading
+    :story(_) => :story
+    :button(_) => :button
+    :list(_) => :list
+    :quote(_) => :quote
+    :divider => :divider
+  }
+}
+
+pub fn label_of(body: Body) -> Text {
+  match body {
+    :single(block) => kind_of(block).label
+    :columns(columns) => "{columns.stacks.size} columns"
+    :unsubscribe(_) => "Unsubscribe block"
+  }
+}
+
+// A row goes by the first words of each of its columns, or by its kind if it has none.
+pub fn title_of(row: Row) -> Text {
+  titles = items.columns_of(row).filter_map(column => first_words(column.blocks.flat_map(it => it)))
+  if titles.is_empty() { label_of(row.body) } else { titles.join(" · ") }
+}
+
+const longest_title = 60
+
+fn first_words(all: [Item]) -> Text? {
+  worded = all.filter(item => not item.phrases.is_empty())
+  item = worded.first_where(it => it.role is not :label) else try worded.first()
+  words = item.phrases.map(phrase => phrase.words).join("")
+  if words.char_count() <= longest_title { words } else { "{words.first_chars(longest_title)}…" }
+}

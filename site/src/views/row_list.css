@@ -1,0 +1,51 @@
+.desk { display: flex; flex-direction: column; height: 100%; min-height: 0 }
+.scroller { flex: 1; padding: 14px 16px 40px; overflow-y: auto; outline: none; position: relative }
+.hint { margin: 14px 8px; font-size: 12px; text-align: center }
+
+.adders {
+  display: grid;
+  grid-template-columns: repeat(7, minmax(0, 1fr));
+  gap: 8px 5px;
+  padding: 14px 16px;
+  border-bottom: 1px solid var(--border);
+}
+
+.adders h2 { grid-column: 1 / -1; margin: 0; font-size: 13px }
+
+.adders button {
+  flex-direction: column;
+  gap: 4px;
+  height: auto;
+  padding: 9px 0 6px;
+  font-size: 11px;
+}
+
+.adders :global(svg) { width: 18px; height: 18px; color: var(--primary-text) }
+
+.row-card { flex: 1; min-width: 0; scroll-margin: 16px }
+
+.summary {
+  display: grid;
+  grid-template-columns: auto minmax(0, 1fr) auto;
+  gap: 0 10px;
+  align-items: center;
+  width: 100%;
+  padding: 8px 12px 8px 0;
+  text-align: start;
+}
+
+.summary strong { overflow: hidden; font-weight: 600; text-overflow: ellipsis; white-space: nowrap }
+.summary small { grid-area: 2 / 2; color: var(--muted-foreground) }
+
+.emblem {
+  display: grid;
+  grid-row: 1 / 3;
+  place-items: center;
+  width: 32px;
+  height: 32px;
+  border-radius: 7px;
+  background: var(--muted);
+  color: var(--primary-text);
+}
+
+[aria-expanded=true] .emblem { background: var(--primary); color: var(--primary-foreground) }

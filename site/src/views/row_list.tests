@@ -1,0 +1,41 @@
+import test_tabs { css, open_tab }
+import ../helpers { open_row, row_titles }
+
+with test_tabs
+
+test "a new row goes above the unsubscribe row, or below the one that's open" {
+  tab = open_tab("/")
+  tab.click("Add divider")
+  expect row_titles(tab).find("Divider") == 6
+
+  tab.click(css(".sheet h1"))
+  tab.click("Add quote")
+  expect row_titles(tab)[..3] == ["The Watering Can", "Quote", "The seed swap is back"]
+}
+
+test "a row is duplicated, and each copy is deleted by itself" {
+  tab = open_tab("/")
+  open_row(tab, "The Watering Can")
+  tab.click("Duplicate row")
+  expect tab.count(css(".sheet h1")) == 2
+  tab.click("Delete row")
+  expect tab.count(css(".sheet h1")) == 1
+}
+
+test "the unsubscribe row can't be deleted or duplicated" {
+  tab = open_tab("/")
+  open_row(tab, "Unsubscribe block")
+  expect tab.is_visible("Center")
+  expect not tab.is_visible("Delete row") and not tab.is_visible("Duplicate row")
+}
+
+test "a row is moved by the keys, unless the move is canceled" {
+  tab = open_tab("/")
+  last_key = each("space", "escape")
+  tab.focus(css(".cards > li:first-child > button"))
+  for key in ["space", "down", last_key] { tab.press(key) }
+
+  first = if last_key == "space" { "The seed swap is back" } else { "The Watering Can" }
+  expect row_titles(tab)[0] == first
+  expect tab.texts(css(".sheet h1, .sheet h3"))[0] == first
+}
