@@ -25,3 +25,4 @@
 /* The fields reach under the card's handle. */
 .row-editor { margin: 4px 12px 10px -16px }
 .tools { --gap: 4px }
+.fields label { overflow-wrap: anywhere }

@@ -3,3 +3,11 @@ import test_tabs { BrowserTab, css }
 pub fn row_titles(tab: BrowserTab) -> List<Text> { tab.texts(css(".summary strong")) }
 
 pub fn open_row(tab: BrowserTab, title: Str) { tab.click(css(".summary", showing: title)) }
+
+// The plain edition, with each run of spaces and line ends as one space.
+pub fn plain_text(tab: BrowserTab) -> Text {
+  tab.click("Plain text")
+  text = tab.texts(css(".typescript"))[0]
+  tab.click("Wide")
+  text.words().list().join(" ")
+}

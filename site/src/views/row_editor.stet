@@ -1,10 +1,21 @@
 // The fields and buttons of the row that's open.
 import icons { Icon }
 import ../draft
-import ../rules/rows { Row, Tone }
+import ../rules/rows { Body, Row, Tone }
+import ./block_fields { BlockFields, UnsubscribeFields }
 
 pub view RowEditor(row: Row) {
+  fn set_body(body: Body) { draft.replace_row(Row { ..row, body }) }
+
   <div class="fields row-editor">
+    match row.body {
+      :single(block) => <BlockFields block={block} on.change={set_body(:single(value))}/>
+      :columns(_) => {}
+      :unsubscribe(block) => <UnsubscribeFields
+        block={block}
+        on.change={set_body(:unsubscribe(value))}
+      />
+    }
     <RowTools row={row}/>
   </div>
 }

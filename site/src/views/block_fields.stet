@@ -1,0 +1,112 @@
+// The fields of each kind of block.
+import ../rules/blocks { Block, Button, Heading, Quote, Story, Unsubscribe }
+import ./fields { AddressField, LineField }
+import ./prose_field { ProseField }
+
+pub view BlockFields(block: Block, on.change: Block) {
+  match block {
+    :heading(heading) => <HeadingFields heading={heading} on.change={on.change(:heading(value))}/>
+    :story(story) => <StoryFields story={story} on.change={on.change(:story(value))}/>
+    :list(lines) => <ProseField
+      label="One item to a line"
+      content={lines}
+      is_main
+      on.change={on.change(:list(value))}
+    />
+    :quote(quote) => <QuoteFields quote={quote} on.change={on.change(:quote(value))}/>
+    :button(button) => <ButtonFields button={button} on.change={on.change(:button(value))}/>
+    :divider => {}
+  }
+}
+
+view HeadingFields(heading: Heading, on.change: Heading) {
+  <LineField
+    label="Small line above"
+    example="Optional"
+    text={heading.label}
+    on.change={on.change(Heading { ..heading, label: value })}
+  />
+  <LineField
+    label="Title"
+    text={heading.title}
+    is_main
+    on.change={on.change(Heading { ..heading, title: value })}
+  />
+  <label>
+    <input
+      type="checkbox"
+      role="switch"
+      checked={heading.is_large}
+      on.change={on.change(Heading { ..heading, is_large: checked })}
+    />
+    "Masthead size"
+  </label>
+}
+
+view StoryFields(story: Story, on.change: Story) {
+  <LineField
+    label="Small line above"
+    example="Optional, such as a date"
+    text={story.label}
+    on.change={on.change(Story { ..story, label: value })}
+  />
+  <LineField
+    label="Title"
+    text={story.title}
+    is_main={story == Story {}}
+    on.change={on.change(Story { ..story, title: value })}
+  />
+  <ProseField
+    label="Text"
+    content={story.body}
+    on.change={on.change(Story { ..story, body: value })}
+  />
+}
+
+view QuoteFields(quote: Quote, on.change: Quote) {
+  <LineField
+    label="What was said"
+    text={quote.words}
+    is_main
+    on.change={on.change(Quote { ..quote, words: value })}
+  />
+  <LineField
+    label="Who said it"
+    example="Optional"
+    text={quote.speaker}
+    on.change={on.change(Quote { ..quote, speaker: value })}
+  />
+}
+
+view ButtonFields(button: Button, on.change: Button) {
+  <LineField
+    label="Words on the button"
+    text={button.label}
+    is_main
+    on.change={on.change(Button { ..button, label: value })}
+  />
+  <AddressField
+    label="Address"
+    typed={button.address}
+    on.retype={on.change(Button { ..button, address: value })}
+  />
+}
+
+pub view UnsubscribeFields(block: Unsubscribe, on.change: Unsubscribe) {
+  <ProseField
+    label="Why they get this"
+    content={block.reason}
+    on.change={on.change(Unsubscribe { ..block, reason: value })}
+  />
+  <LineField
+    label="Words of the link"
+    example="Unsubscribe"
+    text={block.label}
+    on.change={on.change(Unsubscribe { ..block, label: value })}
+  />
+  <AddressField
+    label="Address, or a merge tag such as *|UNSUB|*"
+    typed={block.address}
+    on.retype={on.change(Unsubscribe { ..block, address: value })}
+  />
+}

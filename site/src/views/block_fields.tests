@@ -1,0 +1,67 @@
+import test_tabs { BrowserTab, css, open_tab }
+import ../helpers { open_row, plain_text }
+
+with test_tabs
+
+test "a new heading is ready to type in, and typed markup stays text" {
+  tab = open_tab("/")
+  tab.click("Add heading")
+  expect tab.is_focused("Title")
+
+  typed = `<b>Q&amp;A</b> **"now"**`
+  tab.type("Title", typed)
+  expect tab.texts(css(".sheet h2")) == [typed]
+  expect plain_text(tab).contains(typed)
+}
+
+test "a button is linked in neither edition until its address is a real one" {
+  tab = open_tab("/")
+  open_row(tab, "Book a table")
+  tab.type("Address", "javascript:go()")
+  expect tab.is_visible("That isn’t a web or email address, so it won’t be linked.")
+  expect tab.count(css(".sheet a")) == 3
+  expect plain_text(tab).contains("Write to Tom [2]")
+
+  tab.type("Address", "a.org")
+  expect tab.is_visible("Leads to https://a.org")
+  expect tab.count(css(".sheet a")) == 4
+  expect plain_text(tab).contains("[2] https://a.org [3]")
+}
+
+fn select_last(tab: BrowserTab, count: Int) {
+  tab.press_in("Text", "end")
+  for _ in 0..count { tab.press("shift+left") }
+}
+
+test "selected words are linked, stay linked as the text changes, and are unlinked" {
+  tab = open_tab("/")
+  tab.click("Add story")
+  tab.type("Text", "🌱 see map")
+  select_last(tab, 4)
+  tab.click("Link")
+  expect tab.is_focused("Link on “map”")
+  tab.type("Link on “map”", "a.org")
+
+  tab.press_in("Text", "end")
+  for key in ["s", "left", "left", "left", "left", "m", "y", "space"] { tab.press(key) }
+
+  expect tab.attribute(css(".sheet a", text: "map"), "title") == "https://a.org"
+  expect plain_text(tab).contains("🌱 see my map [4]s")
+
+  tab.click("Unlink “map”")
+  expect plain_text(tab).contains("🌱 see my maps You get")
+}
+
+test "Bold asks for a selection, and a second press takes it off" {
+  tab = open_tab("/")
+  tab.click("Add story")
+  tab.type("Text", "go now")
+  tab.click("Bold")
+  expect tab.is_visible("Select some words first.")
+
+  select_last(tab, 3)
+  tab.click("Bold")
+  expect tab.texts(css(".sheet b")) == ["Saturday, March 13", "now"]
+  tab.click("Bold")
+  expect tab.texts(css(".sheet b")) == ["Saturday, March 13"]
+}

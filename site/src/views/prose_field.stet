@@ -1,0 +1,114 @@
+// A text area whose words can be made bold or linked. They're marked on a copy of the text that
+// lies behind it, so the field itself only ever holds plain text.
+import browser
+import icons { Icon }
+import page
+import ../rules/prose { Link, Prose }
+import ../rules/stretch { Stretch }
+import ./fields { AddressField }
+
+pub view ProseField(label: Str, content: Prose, on.change: Prose, is_main: Bool = false) {
+  var id = page.uuid()
+  var takes_focus = is_main and content.text.is_empty()
+  var lacks_selection = false
+
+  fn selection() -> Stretch { selection_in("prose-{@id}") }
+
+  fn selected_words() -> Stretch? {
+    words = content.tightened(selection())
+    @lacks_selection = words is none
+    words
+  }
+
+  fn retype(text: Str) {
+    var changed = content
+    changed.retype(text, selection().to)
+    @lacks_selection = false
+    on.change(changed)
+  }
+
+  fn toggle_bold() {
+    var changed = content
+    changed.toggle_bold(selected_words() else return)
+    on.change(changed)
+    Window.focus("prose-{@id}")
+  }
+
+  fn add_link() {
+    var changed = content
+    index = changed.add_link(selected_words() else return)
+    on.change(changed)
+    Window.focus("link-{@id}-{index}")
+  }
+
+  fn set_address(index: Size, typed: Str) {
+    var changed = content
+    changed.links[index].address = typed
+    on.change(changed)
+  }
+
+  fn unlink(index: Size) {
+    var changed = content
+    _ = changed.links.remove(index)
+    on.change(changed)
+    Window.focus("prose-{@id}")
+  }
+
+  <div>
+    <div class="row tools">
+      <label for="prose-{@id}">{label}</label>
+      <small class="end warning" role="status">
+        if @lacks_selection { "Select some words first." }
+      </small>
+      <button class="ghost small" on.click={toggle_bold()}><Icon name={icons.bold}/>"Bold"</button>
+      <button class="ghost small" on.click={add_link()}><Icon name={icons.link}/>"Link"</button>
+    </div>
+    <div class="layers">
+      <Marks content={content}/>
+      <textarea
+        id="prose-{@id}"
+        value={content.text}
+        autofocus={@takes_focus}
+        on.input={retype(value)}
+      ></textarea>
+    </div>
+  </div>
+  for index, link in content.links key index {
+    words = content.words_in(link.over)
+    <div class="link-row">
+      <AddressField
+        id="link-{@id}-{index}"
+        label="Link on “{words}”"
+        typed={link.address}
+        on.retype={set_address(index, value)}
+      />
+      <button
+        class="ghost icon"
+        aria-label="Unlink “{words}”"
+        data-tip="Remove the link"
+        on.click={unlink(index)}
+      >
+        <Icon name={icons.unlink}/>
+      </button>
+    </div>
+  }
+}
+
+// This also gives the field its height. The last line end keeps an empty last line from collapsing.
+view Marks(content: Prose) {
+  <div class="marks" aria-hidden="true">
+    for index, run in content.runs() key index {
+      <span class.heavy={run.is_bold} class.linked={run.link is not none}>{run.text}</span>
+    }
+    "\n"
+  </div>
+}
+
+// The browser counts in UTF-16 units, and a Stretch counts characters.
+fn selection_in(id: Str) -> Stretch {
+  field = document.get_element_by_id(id)?.as<HTMLTextAreaElement>() else panic("the field is drawn")
+  Stretch {
+    from: String.slice(field.value, 0, field.selection_start).char_count(),
+    to: String.slice(field.value, 0, field.selection_end).char_count(),
+  }
+}
