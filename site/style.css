@@ -18,11 +18,12 @@
 }
 
 .cards > li:has(.row-editor) { border-color: var(--primary); box-shadow: 0 3px 14px #0002 }
-.cards > li > button { margin: 15px 2px 0 }
+.cards > li > button { margin: 11px 2px 0 }
 
 .fields { display: grid; grid-template-columns: minmax(0, 1fr); gap: 12px }
 
 /* The fields reach under the card's handle. */
-.row-editor { margin: 4px 12px 10px -16px }
+.row-editor { margin: 4px 12px 10px -24px }
 .tools { --gap: 4px }
 .fields label { overflow-wrap: anywhere }
+.fields label small:not(.danger) { color: var(--muted-foreground) }

@@ -57,3 +57,10 @@ pub fn Columns.replace(edit self, id: Int, block: Block) {
 pub fn Columns.remove(edit self, id: Int) {
   @stacks = @stacks.map(stack => stack.filter(entry => entry.id != id))
 }
+
+pub fn Columns.move(edit self, id: Int, column: Size, index: Size) {
+  all = @stacks.flat_map(stack => stack)
+  entry = all.first_where(it => it.id == id) else return
+  @remove(id)
+  @stacks[column].insert(min(index, @stacks[column].size), entry)
+}

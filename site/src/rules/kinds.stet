@@ -53,6 +53,10 @@ pub fn title_of(row: Row) -> Text {
   if titles.is_empty() { label_of(row.body) } else { titles.join(" · ") }
 }
 
+pub fn block_title(block: Block) -> Text {
+  first_words(items.block_items(block)) else kind_of(block).label
+}
+
 const longest_title = 60
 
 fn first_words(all: [Item]) -> Text? {

@@ -22,7 +22,7 @@ pub fn example() -> Newsletter {
 
 fn example_rows() -> List<Row> {
   masthead = Heading {
-    label: "ALDER LANE COMMUNITY GARDEN · MARCH",
+    label: "ALDER LANE GARDENS · MARCH",
     title: "The Watering Can",
     is_large: true,
   }

@@ -3,6 +3,7 @@ import icons { Icon }
 import ../draft
 import ../rules/rows { Body, Row, Tone }
 import ./block_fields { BlockFields, UnsubscribeFields }
+import ./columns_editor { ColumnsEditor }
 
 pub view RowEditor(row: Row) {
   fn set_body(body: Body) { draft.replace_row(Row { ..row, body }) }
@@ -10,7 +11,7 @@ pub view RowEditor(row: Row) {
   <div class="fields row-editor">
     match row.body {
       :single(block) => <BlockFields block={block} on.change={set_body(:single(value))}/>
-      :columns(_) => {}
+      :columns(columns) => <ColumnsEditor columns={columns} on.change={set_body(:columns(value))}/>
       :unsubscribe(block) => <UnsubscribeFields
         block={block}
         on.change={set_body(:unsubscribe(value))}
