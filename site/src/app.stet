@@ -1,6 +1,7 @@
 // Pennypost, a composer for email newsletters.
 import site
 import extra/panes { Pane, Panes }
+import widgets/toasts
 import widgets/tooltips
 import ./views/preview { Preview }
 import ./views/row_list { RowList }
@@ -23,6 +24,7 @@ view Page() {
         }
       </Panes>
     </main>
+    <toasts.ToastList/>
     <tooltips.Tooltips/>
   </div>
 }

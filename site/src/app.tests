@@ -5,7 +5,7 @@ with test_tabs
 test "the example is shown in both editions, with the same links" {
   tab = open_tab("/")
   expect tab.texts(css(".sheet h1")) == ["The Watering Can"]
-  expect tab.texts(css(".sheet a"))
+  expect tab.texts(css(".sheet .anchor"))
     == ["our guide to saving seed", "Book a table at the swap", "Write to Tom", "Unsubscribe"]
 
   tab.click("Plain text")

@@ -11,3 +11,8 @@ pub fn plain_text(tab: BrowserTab) -> Text {
   tab.click("Wide")
   text.words().list().join(" ")
 }
+
+pub fn copied_html(tab: BrowserTab) -> Text {
+  tab.click("Copy HTML")
+  tab.copied() else panic("nothing was copied")
+}

@@ -19,12 +19,12 @@ test "a button is linked in neither edition until its address is a real one" {
   open_row(tab, "Book a table")
   tab.type("Address", "javascript:go()")
   expect tab.is_visible("That isn’t a web or email address, so it won’t be linked.")
-  expect tab.count(css(".sheet a")) == 3
+  expect tab.count(css(".sheet .anchor")) == 3
   expect plain_text(tab).contains("Write to Tom [2]")
 
   tab.type("Address", "a.org")
   expect tab.is_visible("Leads to https://a.org")
-  expect tab.count(css(".sheet a")) == 4
+  expect tab.count(css(".sheet .anchor")) == 4
   expect plain_text(tab).contains("[2] https://a.org [3]")
 }
 
@@ -45,7 +45,7 @@ test "selected words are linked, stay linked as the text changes, and are unlink
   tab.press_in("Text", "end")
   for key in ["s", "left", "left", "left", "left", "m", "y", "space"] { tab.press(key) }
 
-  expect tab.attribute(css(".sheet a", text: "map"), "title") == "https://a.org"
+  expect tab.attribute(css(".sheet .anchor", text: "map"), "title") == "https://a.org"
   expect plain_text(tab).contains("🌱 see my map [4]s")
 
   tab.click("Unlink “map”")

@@ -22,7 +22,12 @@ pub view Sheet(is_narrow: Bool) {
 view SheetRow(id: Int, tokens: [Token]) {
   live nodes = outline.of(tokens)
 
-  <tbody id="shown-{id}" class.open={draft.open_row == id} on.click={draft.open(id)}>
+  <tbody
+    role="presentation"
+    id="shown-{id}"
+    class.open={draft.open_row == id}
+    on.click={draft.open(id)}
+  >
     <Nodes nodes={@nodes}/>
   </tbody>
 }
@@ -31,9 +36,14 @@ view Nodes(nodes: [Shown]) {
   for index, node in nodes key index {
     match node {
       :element(it) => <Tagged it={it} key={it.style}/>
-      :anchor(it) => <a title={it.address} key={it.style} on.mount={dress(element, it.style)}>
+      :anchor(it) => <span
+        class="anchor"
+        title={it.address}
+        key={it.style}
+        on.mount={dress(element, it.style)}
+      >
         <Nodes nodes={it.children}/>
-      </a>
+      </span>
       :words(words) => <span>{words}</span>
     }
   }

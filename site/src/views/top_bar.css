@@ -25,3 +25,5 @@ hgroup p { margin: 0; font-size: 12px; line-height: 1.3 }
   background: #c8452f;
   color: #fff;
 }
+
+.copiers { display: flex; gap: 8px }

@@ -1,11 +1,31 @@
 import icons { Icon }
+import widgets/menus { Menu, MenuItem }
+import ../exporting { Format }
 
 pub view TopBar() {
   <header>
     <span class="stamp"><Icon name={icons.mail}/></span>
     <hgroup>
       <h1>"Pennypost"</h1>
-      <p>"Newsletters that arrive in one piece"</p>
+      <p class="wide-only">"Newsletters that arrive in one piece"</p>
     </hgroup>
+    <FileMenu/>
+    <div class="copiers">
+      <button on.click={exporting.copy_out(:plain)}>
+        <Icon name={icons.file_text}/>"Copy plain text"
+      </button>
+      <button class="primary" on.click={exporting.copy_out(:html)}>
+        <Icon name={icons.code}/>"Copy HTML"
+      </button>
+    </div>
   </header>
+}
+
+view FileMenu() {
+  <Menu class="ghost">
+    view label() { "File" <Icon name={icons.chevron_down}/> }
+    for format in Format.all {
+      <MenuItem on.click={exporting.download(format)}>"Download the {format.label}"</MenuItem>
+    }
+  </Menu>
 }
