@@ -16,3 +16,13 @@ pub fn copied_html(tab: BrowserTab) -> Text {
   tab.click("Copy HTML")
   tab.copied() else panic("nothing was copied")
 }
+
+pub fn set_limit(tab: BrowserTab, bytes: Int) {
+  tab.type("Limit in bytes", "{bytes}")
+  tab.press("enter")
+}
+
+// How many bytes of `text` it takes to reach the end of `part`.
+pub fn end_of(part: Str, text: Str) -> Int {
+  (text.bytes.find_bytes(part) else panic("the text doesn't have that part")) + part.size
+}

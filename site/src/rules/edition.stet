@@ -32,6 +32,10 @@ pub fn Edition.byte_count(self) -> Size {
   @text.size
 }
 
+pub fn Edition.size_of(self, row: Int) -> Int {
+  @pieces.sum(piece => if piece.row == row { piece.text.size } else { 0 })
+}
+
 // How many bytes of the export come before this piece.
 pub fn Edition.start_of(self, index: Size) -> Size {
   require index < @pieces.size

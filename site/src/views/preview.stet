@@ -3,7 +3,9 @@ import icons { Icon }
 import extra/code_view
 import widgets/tabs
 import ../draft
+import ./gauge { Gauge }
 import ./sheet { Sheet }
+import ./warnings { UnsubscribeWarning }
 
 table Form | label: Str {
   wide     | "Wide"
@@ -16,6 +18,8 @@ var shown = Form.wide
 
 pub view Preview() {
   <section class="preview" aria-label="Preview">
+    <Gauge/>
+    <UnsubscribeWarning/>
     <tabs.Tabs
       id="forms"
       aria-label="Preview as"

@@ -49,3 +49,7 @@
 }
 
 [aria-expanded=true] .emblem { background: var(--primary); color: var(--primary-foreground) }
+
+.weight, .fate { font-size: 12px; font-variant-numeric: tabular-nums; text-align: end }
+.weight { grid-area: 1 / 3; color: var(--muted-foreground) }
+.fate { grid-area: 2 / 3; font-weight: 600 }

@@ -59,6 +59,10 @@ view RowCard(row: Row) {
       <span class="emblem"><RowIcon body={row.body}/></span>
       <strong>{kinds.title_of(row)}</strong>
       <small>{kinds.label_of(row.body)}</small>
+      <span class="weight">{draft.editions.html.size_of(row.id).with_noun("byte", "bytes")}</span>
+      if draft.editions.html.cuts(row.id, draft.current.limit) {
+        <span class="fate danger">"Past the limit"</span>
+      }
     </button>
     if @is_open { <RowEditor row={row}/> }
   </div>

@@ -1,0 +1,105 @@
+// The message's size, row by row, against the limit.
+import icons { Icon }
+import ../draft
+import ../rules/budget
+import ../rules/newsletter { Limit, gmail_limit }
+
+live size = draft.editions.html.byte_count()
+live limit = draft.current.limit
+
+fn set_limit(bytes: Limit) { draft.change(it => it.limit = bytes) }
+
+pub view Gauge() {
+  <section class="gauge" aria-label="Size">
+    <div class="row">
+      <p class="reading">
+        <strong class="html-size">"{@size.with_commas()} bytes"</strong>
+        if @size <= @limit {
+          <span class="margin badge success">"{(@limit - @size).with_commas()} to spare"</span>
+        } else {
+          <span class="margin badge danger">"{(@size - @limit).with_commas()} over"</span>
+        }
+      </p>
+      <label class="limit">
+        "Limit"
+        <span class="input">
+          <input
+            aria-label="Limit in bytes"
+            inputmode="numeric"
+            value={@limit}
+            on.change={set_limit(value)}
+          />
+          "bytes"
+        </span>
+      </label>
+      <button data-tip="Gmail clips a message at about 102 KB" on.click={set_limit(gmail_limit)}>
+        "Use Gmail’s"
+      </button>
+    </div>
+    <Ruler/>
+    <div class="row details">
+      <MergeSwitch/>
+      <span class="plain-size end">
+        "Plain text: {draft.editions.plain.byte_count().with_commas()} bytes"
+      </span>
+    </div>
+  </section>
+}
+
+view Ruler() {
+  // The scale holds still during a drag, or the scissors would run away from the pointer.
+  var held_scale: Int? = none
+  live scale = @held_scale else roomy(max(@size, @limit))
+  live cut_at = percent(min(@limit, @scale), @scale)
+
+  <div class="ruler">
+    <div class="track">
+      for index, piece in draft.editions.html.pieces key index {
+        <span
+          class="piece"
+          class.frame={piece.row is none}
+          class.open={piece.row is not none and piece.row == draft.open_row}
+          style.width="{percent(piece.text.size, @scale)}%"
+        ></span>
+      }
+      <span class="beyond" style.left="{@cut_at}%"></span>
+    </div>
+    <input
+      type="range"
+      aria-label="Drag the limit"
+      data-tip="Drag to move the limit"
+      min="0"
+      max={@scale}
+      step="10"
+      value={Int(@limit)}
+      on.pointerdown={@held_scale = @scale}
+      on.pointerup={@held_scale = none}
+      on.pointercancel={@held_scale = none}
+      on.blur={@held_scale = none}
+      on.input={set_limit(max(value, 1))}
+    />
+    <span class="scissors" style.left="{@cut_at}%"><Icon name={icons.scissors}/></span>
+  </div>
+}
+
+fn roomy(bytes: Int) -> Int { bytes.checked_add(bytes / 6) else bytes }
+
+fn percent(part: Int, whole: Int) -> F64 { 100.0 * F64(part) / F64(whole) }
+
+view MergeSwitch() {
+  live saving = budget.saving_from_merging(draft.current, @size)
+  live verb = if draft.current.merges_wrappers { "Saves" } else { "Would save" }
+
+  <label>
+    <input
+      type="checkbox"
+      role="switch"
+      checked={draft.current.merges_wrappers}
+      on.change={draft.change(it => it.merges_wrappers = checked)}
+    />
+    "Merge redundant wrappers"
+  </label>
+  <span class="saving">
+    "{@verb} {@saving.wrappers.with_noun("table", "tables")}, {@saving.bytes.with_commas()} bytes"
+  </span>
+}

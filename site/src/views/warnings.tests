@@ -1,0 +1,39 @@
+import test_tabs { css, open_tab }
+import ../helpers { copied_html, end_of, open_row, row_titles, set_limit }
+
+with test_tabs
+
+const unsubscribe_ending = "Unsubscribe</a></p></td></tr>\n"
+
+test "one more letter can push the unsubscribe block past the limit" {
+  tab = open_tab("/")
+  set_limit(tab, end_of(unsubscribe_ending, copied_html(tab)))
+  expect tab.count(css(".alarm")) == 0 and tab.count(css(".fate")) == 0
+
+  open_row(tab, "The Watering Can")
+  tab.type("Title", "The Watering Cans")
+  expect tab.count(css(".fate")) == 1
+  for form in ["Wide", "Narrow", "Plain text", "HTML"] {
+    tab.click(form)
+    expect tab.has_text(css(".alarm"), "The unsubscribe block falls past the limit.")
+  }
+}
+
+test "the warning's button moves the block no further than it has to" {
+  tab = open_tab("/")
+  limit = end_of(unsubscribe_ending, copied_html(tab)) - 1
+  set_limit(tab, limit)
+  tab.click("Move it above the cut")
+  expect tab.count(css(".alarm")) == 0
+  expect row_titles(tab)[5].starts_with("You get this")
+  expect end_of(unsubscribe_ending, copied_html(tab)) <= limit
+}
+
+test "if no place would do, the page says so and the warning stays" {
+  tab = open_tab("/")
+  titles = row_titles(tab)
+  set_limit(tab, 100)
+  tab.click("Move it above the cut")
+  expect tab.is_visible("Moving it wouldn’t be enough. Raise the limit, or use fewer words.")
+  expect tab.count(css(".alarm")) == 1 and row_titles(tab) == titles
+}
