@@ -44,6 +44,15 @@ pub fn Edition.start_of(self, index: Size) -> Size {
   if index == 0 { 0 } else { @ends[index - 1] }
 }
 
+// What a limit keeps and what it loses. A character that it would cut in two is lost.
+pub fn Edition.split_at(self, limit: Int) -> (Str, Str) {
+  require limit >= 0
+  claim result.0.size <= limit and result.0.bytes + result.1.bytes == @text.bytes
+
+  kept = @text.first_bytes(limit)
+  (kept, @text[kept.size..])
+}
+
 // Whether cutting the export off after `limit` bytes would lose any of this row.
 pub fn Edition.cuts(self, row: Int, limit: Int) -> Bool {
   claim result == any index, piece in @pieces {

@@ -1,36 +1,98 @@
 // Nests a row's tokens into the tree that the preview draws, so that the preview has the export's
-// own tables and styles.
-import ./tokens { Attribute, Tag, Token }
+// own tables and styles, and finds the letter at which the limit cuts it off.
+import ./edition { Edition }
+import ./items { Wording }
+import ./tokens { Attribute, Tag, Token, escape, write_token }
 
 pub data Element { tag: Tag, style: Text, children: List<Shown> = [] }
 pub data Anchor { address: Text, style: Text, children: List<Shown> }
-pub type Shown = element(Element) | anchor(Anchor) | words(Text)
+pub type Shown = element(Element) | anchor(Anchor) | words(Text) | lost_words(Text) | cut
 
-pub fn of(row: [Token]) -> List<Shown> {
-  var open: List<Element> = [Element { tag: :table, style: "" }]
-  var is_for_outlook = false
-  for token in row {
-    match token {
-      :outlook_start => is_for_outlook = true
-      :outlook_end => is_for_outlook = false
-      :open(tag, attributes) if not is_for_outlook =>
-        open.push(Element { tag, style: as_style(attributes) })
-      :close(_) if not is_for_outlook => {
-        closed = open.pop() else panic("a tag is opened before it's closed")
-        open[open.size - 1].children.push(:element(closed))
-      }
-      :wording(wording, style) => {
-        children: List<Shown> = [:words(wording.words)]
-        open[open.size - 1].children += match wording.link {
-          some(address) => [Shown.anchor(Anchor { address: address.text, style, children })]
-          none => children
-        }
-      }
-      else => {}
-    }
+// What the limit does to a row. The one that's `cut` keeps that many bytes, and shows the mark.
+pub type Fate = kept | cut(Int) | lost
+
+// A cut in the frame is marked in the nearest row.
+pub fn fate_of_row(html: Edition, position: Size, limit: Int) -> Fate {
+  (start, end) = (html.start_of(position + 1), html.start_of(position + 2))
+  is_last = html.pieces[position + 2].row is none
+  if limit >= (if is_last { html.byte_count() } else { end }) { return :kept }
+  if limit >= start or position == 0 { :cut(limit - start) } else { :lost }
+}
+
+pub fn of(row: [Token], fate: Fate) -> List<Shown> {
+  var builder = Builder { fate }
+  for token in row { builder.read(token) }
+
+  builder.open[0].children
+}
+
+// The sheet, the row and the row's own cell.
+const depth_of_cell = 3
+
+// `open` has the elements that haven't been closed, and `fate` is that of the tokens still to come.
+type Builder {
+  fate: Fate,
+  open: List<Element> = [Element { tag: :table, style: "" }],
+  is_for_outlook: Bool = false,
+}
+
+fn Builder.read(edit self, token: Token) {
+  match token {
+    :outlook_start => @is_for_outlook = true
+    :outlook_end => @is_for_outlook = false
+    :open(tag, attributes) if not @is_for_outlook =>
+      @open.push(Element { tag, style: as_style(attributes) })
+    :close(_) if not @is_for_outlook => @close()
+    :wording(wording, style) => @add_wording(wording, style)
+    else => {}
   }
 
-  open[0].children
+  if @fate is :cut(room) { @fate = :cut(room - write_token(token).size) }
+}
+
+fn Builder.add(edit self, shown: Shown) { @open[@open.size - 1].children.push(shown) }
+
+fn Builder.close(edit self) {
+  // If the row loses only tags, the mark goes after its last words.
+  if @open.size == depth_of_cell and @fate is :cut(_) { @add(:cut) }
+
+  closed = @open.pop() else panic("a tag is opened before it's closed")
+  @add(:element(closed))
+}
+
+fn Builder.add_wording(edit self, wording: Wording, style: Str) {
+  kept = match @fate {
+    :kept => wording.words.size
+    :cut(room) => size_within(wording, style, room)
+    :lost => 0
+  }
+
+  var children = List<Shown>()
+  if kept > 0 { children.push(:words(wording.words[..kept])) }
+  if kept < wording.words.size {
+    if @fate is :cut(_) { children.push(:cut) }
+    children.push(:lost_words(wording.words[kept..]))
+    @fate = :lost
+  }
+
+  match wording.link {
+    some(address) => @add(:anchor(Anchor { address: address.text, style, children }))
+    none => for child in children { @add(child) }
+  }
+}
+
+// How much of the words is in the first `room` bytes of their markup, in whole characters.
+fn size_within(wording: Wording, style: Str, room: Int) -> Size {
+  end_tag = if wording.link is none { "" } else { "</a>" }
+  var used = write_token(:wording(wording, style)).size - escape(wording.words).size - end_tag.size
+  var size = 0
+  for character in wording.words.chars {
+    used += escape("{character}").size
+    if used > room { break }
+    size += "{character}".size
+  }
+
+  size
 }
 
 // The preview sheds the page's own styles, and these attributes lose their effect along with those.

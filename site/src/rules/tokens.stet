@@ -42,7 +42,7 @@ pub fn write(tokens: [Token]) -> Text {
   html
 }
 
-fn write_token(token: Token) -> Text {
+pub fn write_token(token: Token) -> Text {
   claim result.bytes == written_token(token)
 
   match token {

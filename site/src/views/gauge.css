@@ -24,8 +24,10 @@
 .beyond {
   position: absolute;
   inset: 0;
-  background: repeating-linear-gradient(-45deg, #c8452fb0 0 3px, #c8452f28 0 7px);
+  background: repeating-linear-gradient(-45deg, #c8452f50 0 3px, #0000 0 7px);
 }
+
+.excess { position: absolute; inset-block: 0; background: #dc4428e6 }
 
 /* The real slider is unseen, and overhangs by half a thumb so that its ends meet the track's. */
 .ruler input {

@@ -7,7 +7,10 @@ import ../rules/newsletter { Limit, gmail_limit }
 live size = draft.editions.html.byte_count()
 live limit = draft.current.limit
 
-fn set_limit(bytes: Limit) { draft.change(it => it.limit = bytes) }
+fn set_limit(bytes: Limit) {
+  draft.change(it => it.limit = bytes)
+  Window.scroll_into_view("cut")
+}
 
 pub view Gauge() {
   <section class="gauge" aria-label="Size">
@@ -29,7 +32,7 @@ pub view Gauge() {
             value={@limit}
             on.change={set_limit(value)}
           />
-          "bytes"
+          <span>"bytes"</span>
         </span>
       </label>
       <button data-tip="Gmail clips a message at about 102 KB" on.click={set_limit(gmail_limit)}>
@@ -63,6 +66,11 @@ view Ruler() {
         ></span>
       }
       <span class="beyond" style.left="{@cut_at}%"></span>
+      <span
+        class="excess"
+        style.left="{@cut_at}%"
+        style.width="{percent(max(@size - @limit, 0), @scale)}%"
+      ></span>
     </div>
     <input
       type="range"

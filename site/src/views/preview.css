@@ -10,8 +10,13 @@
   border-radius: 2px;
   background: var(--card);
   box-shadow: 0 1px 4px #0002;
-  font-size: 14px;
+  font-family: ui-monospace, Menlo, Consolas, monospace;
+  font-size: 13.5px;
   line-height: 1.55;
   white-space: pre-wrap;
   overflow-wrap: anywhere;
 }
+
+.typescript, .gap { position: relative }
+.gap { height: 20px; font-size: 0 }
+.lost { opacity: 0.4 }

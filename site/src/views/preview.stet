@@ -3,6 +3,7 @@ import icons { Icon }
 import extra/code_view
 import widgets/tabs
 import ../draft
+import ./cut_mark { CutMark }
 import ./gauge { Gauge }
 import ./sheet { Sheet }
 import ./warnings { UnsubscribeWarning }
@@ -16,6 +17,16 @@ table Form | label: Str {
 
 var shown = Form.wide
 
+// Each form opens at the row that's being edited, or else at the cut.
+fn show(form: Form) {
+  @shown = form
+  if form is :wide | :narrow and draft.open_row is some(id) {
+    draft.open(id)
+  } else {
+    Window.scroll_into_view("cut")
+  }
+}
+
 pub view Preview() {
   <section class="preview" aria-label="Preview">
     <Gauge/>
@@ -25,7 +36,7 @@ pub view Preview() {
       aria-label="Preview as"
       items={Form.all}
       selected={@shown}
-      on.select={@shown = value}
+      on.select={show(value)}
     >
       view label(form) {
         match form {
@@ -48,11 +59,30 @@ pub view Preview() {
 }
 
 view PlainText() {
-  <pre class="typescript">{draft.editions.plain.text}</pre>
+  <div class="typescript">
+    (kept, lost) = draft.editions.plain.split_at(draft.current.limit)
+    <span class="kept">{kept}</span>
+    if not lost.is_empty() {
+      <CutMark/>
+      <span class="lost">{lost}</span>
+    }
+  </div>
 }
 
 view Source() {
   <div class="source">
-    <code_view.Lines text={draft.editions.html.text} language="html" title="The HTML edition" wrap/>
+    (kept, lost) = draft.editions.html.split_at(draft.current.limit)
+    <code_view.Lines text={kept} language="html" title="The HTML edition" wrap/>
+    if not lost.is_empty() {
+      <div class="gap"><CutMark/></div>
+      <div class="lost">
+        <code_view.Lines
+          text={lost}
+          title="What’s cut off"
+          first_number={u32(kept.count("\n") + 1)}
+          wrap
+        />
+      </div>
+    }
   </div>
 }

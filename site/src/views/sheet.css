@@ -25,3 +25,9 @@
 .sheet tbody { position: relative; cursor: pointer; scroll-margin: 28px }
 .sheet tbody:hover { outline: 2px dashed #6b9be0; outline-offset: -2px }
 .sheet tbody.open { outline: 3px solid #4a86dd; outline-offset: -2px }
+
+/* A cut in a column is drawn across that column alone. */
+.sheet div { position: relative }
+.sheet .lost { opacity: 0.4 }
+.sheet .lost-row { filter: grayscale(1); opacity: 0.45 }
+.sheet .lost-row .lost { opacity: 1 }

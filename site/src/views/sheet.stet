@@ -1,9 +1,10 @@
 // The HTML edition, as a mail program would show it.
 import browser
 import ../draft
-import ../rules/outline { Element, Shown }
+import ../rules/outline { Element, Fate, Shown }
 import ../rules/styles
 import ../rules/tokens { Token }
+import ./cut_mark { CutMark }
 
 pub view Sheet(is_narrow: Bool) {
   <div
@@ -13,18 +14,23 @@ pub view Sheet(is_narrow: Bool) {
   >
     <table class="sheet" role="presentation" on.mount={dress(element, styles.sheet())}>
       for index, row in draft.current.rows.all {
-        <SheetRow id={row.id} tokens={draft.editions.markup[index + 1].tokens}/>
+        <SheetRow
+          id={row.id}
+          tokens={draft.editions.markup[index + 1].tokens}
+          fate={outline.fate_of_row(draft.editions.html, index, draft.current.limit)}
+        />
       }
     </table>
   </div>
 }
 
-view SheetRow(id: Int, tokens: [Token]) {
-  live nodes = outline.of(tokens)
+view SheetRow(id: Int, tokens: [Token], fate: Fate) {
+  live nodes = outline.of(tokens, fate)
 
   <tbody
     role="presentation"
     id="shown-{id}"
+    class.lost-row={fate is :lost}
     class.open={draft.open_row == id}
     on.click={draft.open(id)}
   >
@@ -44,7 +50,9 @@ view Nodes(nodes: [Shown]) {
       >
         <Nodes nodes={it.children}/>
       </span>
-      :words(words) => <span>{words}</span>
+      :words(words) => <span class="kept">{words}</span>
+      :lost_words(words) => <span class="lost">{words}</span>
+      :cut => <CutMark/>
     }
   }
 }

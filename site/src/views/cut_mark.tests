@@ -1,0 +1,32 @@
+import test_tabs { css, open_tab }
+import ../helpers { copied_html, end_of, set_limit }
+
+with test_tabs
+
+test "the cut is marked at the letter, in the preview and in the HTML" {
+  tab = open_tab("/")
+  expect tab.count(css("#cut")) == 0
+
+  limit = end_of("Count the frog", copied_html(tab))
+  set_limit(tab, limit)
+  expect tab.texts(css("#cut")) == ["Cut at {limit.with_commas()} bytes"]
+  expect tab.texts(css(".sheet .kept")).last() == "Count the frog"
+  expect tab.texts(css(".sheet .lost"))[0] == "spawn. Children welcome."
+  expect tab.count(css(".lost-row")) == 3
+
+  tab.click("HTML")
+  expect tab.has_text(css(".source .lost"), "spawn. Children")
+  expect not tab.has_text(css(".source .lost"), "gspawn")
+
+  tab.click("Plain text")
+  expect tab.count(css("#cut")) == 0
+}
+
+test "the plain edition is cut by its own bytes" {
+  tab = open_tab("/")
+  tab.click("Plain text")
+
+  // The dot takes two bytes.
+  set_limit(tab, 25)
+  expect tab.texts(css(".typescript .kept")) == ["ALDER LANE GARDENS · MAR"]
+}
