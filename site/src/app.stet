@@ -1,8 +1,10 @@
 // Pennypost, a composer for email newsletters.
 import site
 import extra/panes { Pane, Panes }
+import widgets/shortcuts { Command }
 import widgets/toasts
 import widgets/tooltips
+import ./draft
 import ./views/preview { Preview }
 import ./views/row_list { RowList }
 import ./views/top_bar { TopBar }
@@ -14,9 +16,31 @@ const side_by_side = [
   Pane { label: "Preview", least: 480 },
 ]
 
+type Shortcut = undo | redo
+
+const commands = [
+  Command { id: Shortcut.undo, label: "Undo", keys: "mod+z" },
+  Command { id: Shortcut.redo, label: "Redo", keys: "mod+shift+z" },
+]
+
 view Page() {
-  <div class="app">
+  var listener = shortcuts.Listener()
+
+  fn press(key: KeyEvent) {
+    match @listener.press(key, commands) {
+      some(:undo) => draft.undo_step()
+      some(:redo) => draft.redo_step()
+      none => {}
+    }
+  }
+
+  <div class="app" on.keydown={press(event)}>
     <TopBar/>
+    if draft.is_unreadable {
+      <p class="alert warning" role="alert">
+        "Your saved draft couldn’t be read, so this is the example."
+      </p>
+    }
     <main>
       <Panes panes={side_by_side}>
         view pane(index) {

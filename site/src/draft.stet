@@ -1,19 +1,59 @@
 // The newsletter that's being written, and the changes that can be made to it.
+import storage
+import extra/undo { History }
 import ./rules/message { compose }
 import ./rules/newsletter { Newsletter }
 import ./rules/rows { Row }
 import ./rules/samples
 
-pub var current = samples.example()
+const example = samples.example()
+const longest_pause_in_a_burst = 1s
+
+// Changes to one thing that come in a rush, as typing and dragging do, are one step to undo.
+pub type Burst = row(Int) | limit
+
+live saved = storage.slot("newsletter", example, area: :unsent, on.outside_change: forget_history())
+pub live current = @saved.value
 pub live editions = compose(@current)
+pub live is_unreadable = @saved.is_unreadable
 
 // The row whose fields are showing.
 pub var open_row: Int? = none
 
-pub fn change(make_change: fn(edit Newsletter)) {
-  var changed = @current
+var history = History<Newsletter>.new(max_steps: 200)
+var latest_burst: Burst? = none
+var changed_at = Clock.monotonic()
+pub live can_undo = @history.can_undo()
+pub live can_redo = @history.can_redo()
+
+pub fn change(make_change: fn(edit Newsletter), burst: Burst? = none) {
+  var changed = copy @current
   make_change(edit changed)
-  @current = changed
+  if changed == @current { return }
+
+  now = Clock.monotonic()
+  goes_on =
+    burst is not none and burst == @latest_burst and now - @changed_at < longest_pause_in_a_burst
+  if not goes_on { @history.record(@current) }
+  @latest_burst = burst
+  @changed_at = now
+  @saved.set(changed)
+}
+
+pub fn undo_step() { travel(it => @history.undo(edit it)) }
+
+pub fn redo_step() { travel(it => @history.redo(edit it)) }
+
+fn travel(step: fn(edit Newsletter) -> Bool) {
+  var changed = copy @current
+  if step(edit changed) { @saved.set(changed) }
+  @latest_burst = none
+}
+
+// Once another tab has saved, undoing here would erase its work.
+fn forget_history() {
+  @history.clear()
+  @latest_burst = none
 }
 
 // Opens a row, and brings it into view in both the list and the preview.
@@ -31,7 +71,7 @@ pub fn add_row(row: Row) {
   open(@current.rows.all[position].id)
 }
 
-pub fn replace_row(row: Row) { change(it => it.rows.replace(row)) }
+pub fn replace_row(row: Row) { change(it => it.rows.replace(row), burst: :row(row.id)) }
 
 pub fn move_row(id: Int, to: Size) { change(it => it.rows.move(id, to)) }
 

@@ -8,7 +8,7 @@ live size = draft.editions.html.byte_count()
 live limit = draft.current.limit
 
 fn set_limit(bytes: Limit) {
-  draft.change(it => it.limit = bytes)
+  draft.change(it => it.limit = bytes, burst: :limit)
   Window.scroll_into_view("cut")
 }
 

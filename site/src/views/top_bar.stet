@@ -1,5 +1,6 @@
 import icons { Icon }
 import widgets/menus { Menu, MenuItem }
+import ../draft
 import ../exporting { Format }
 
 pub view TopBar() {
@@ -9,6 +10,24 @@ pub view TopBar() {
       <h1>"Pennypost"</h1>
       <p class="wide-only">"Newsletters that arrive in one piece"</p>
     </hgroup>
+    <button
+      class="ghost icon"
+      aria-label="Undo"
+      data-tip="Undo"
+      disabled={not draft.can_undo}
+      on.click={draft.undo_step()}
+    >
+      <Icon name={icons.undo_2}/>
+    </button>
+    <button
+      class="ghost icon"
+      aria-label="Redo"
+      data-tip="Redo"
+      disabled={not draft.can_redo}
+      on.click={draft.redo_step()}
+    >
+      <Icon name={icons.redo_2}/>
+    </button>
     <FileMenu/>
     <div class="copiers">
       <button on.click={exporting.copy_out(:plain)}>

@@ -1,0 +1,57 @@
+import test_tabs { open_tab, wait }
+import ./helpers { copied_html, row_titles, set_limit }
+
+with test_tabs
+
+test "the draft and its limit outlast a reload" {
+  tab = open_tab("/")
+  tab.click("Add heading")
+  tab.type("Title", "Stop press")
+  set_limit(tab, 5000)
+  html = copied_html(tab)
+
+  tab.reload()
+  expect copied_html(tab) == html and html.contains("Stop press")
+  expect tab.value("Limit in bytes") == "5000"
+}
+
+test "a burst of typing is one step to undo, and a deletion is another" {
+  tab = open_tab("/")
+  helpers.open_row(tab, "The Watering Can")
+  tab.type("Title", "April")
+  wait(2s)
+  tab.type("Title", "May")
+  tab.click("Delete row")
+
+  for title in ["May", "April", "The Watering Can"] {
+    tab.press("ctrl+z")
+    expect row_titles(tab)[0] == title
+  }
+
+  expect tab.is_disabled("Undo")
+  tab.click("Redo")
+  expect tab.value("Title") == "April"
+}
+
+test "two tabs share the draft, and neither can undo the other's work" {
+  (first, second) = (open_tab("/"), open_tab("/"))
+  first.click("Add divider")
+  second.click("Add quote")
+  expect row_titles(first)[6..8] == ["Divider", "Quote"]
+  expect first.is_disabled("Undo") and not second.is_disabled("Undo")
+}
+
+test "writing goes on when the browser's storage is full" {
+  tab = open_tab("/")
+  tab.set_storage_full(true)
+  tab.click("Add heading")
+  tab.type("Title", "Stop press")
+  expect copied_html(tab).contains("Stop press")
+}
+
+test "a damaged draft is reported" {
+  tab = open_tab("/")
+  tab.store(:unsent, "newsletter", "not a draft")
+  tab.reload()
+  expect tab.is_visible("Your saved draft couldn’t be read, so this is the example.")
+}
