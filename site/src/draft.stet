@@ -76,3 +76,9 @@ pub fn replace_row(row: Row) { change(it => it.rows.replace(row), burst: :row(ro
 pub fn move_row(id: Int, to: Size) { change(it => it.rows.move(id, to)) }
 
 pub fn remove_row(id: Int) { change(it => it.rows.remove(id)) }
+
+// This is a step like any other, so Undo brings the earlier newsletter back.
+pub fn start_from(other: Newsletter) {
+  change(it => it = other)
+  close()
+}

@@ -5,6 +5,8 @@ import ./prose { Link, Prose }
 import ./rows { Row, Rows }
 import ./stretch { Stretch }
 
+pub fn blank() -> Newsletter { Newsletter { rows: Rows(Unsubscribe {}) } }
+
 // Its limit is far tighter than Gmail's, so that a few more rows will show what happens there.
 pub fn example() -> Newsletter {
   var all = Rows(Unsubscribe {

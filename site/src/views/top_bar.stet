@@ -1,7 +1,7 @@
 import icons { Icon }
-import widgets/menus { Menu, MenuItem }
 import ../draft
-import ../exporting { Format }
+import ../exporting
+import ./file_menu { FileMenu }
 
 pub view TopBar() {
   <header>
@@ -38,13 +38,4 @@ pub view TopBar() {
       </button>
     </div>
   </header>
-}
-
-view FileMenu() {
-  <Menu class="ghost">
-    view label() { "File" <Icon name={icons.chevron_down}/> }
-    for format in Format.all {
-      <MenuItem on.click={exporting.download(format)}>"Download the {format.label}"</MenuItem>
-    }
-  </Menu>
 }

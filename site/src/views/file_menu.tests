@@ -1,0 +1,48 @@
+import test_tabs { BrowserTab, css, open_tab, wait }
+import ../helpers { copied_html, row_titles }
+
+with test_tabs
+
+fn choose(tab: BrowserTab, item: Str) {
+  tab.click("File")
+  tab.click(item)
+}
+
+fn open_file(tab: BrowserTab, text: Str) {
+  tab.add_file("march.json", "application/json", text.bytes)
+  choose(tab, "Open a draft…")
+  tab.drop_files(css(".drop-zone"), ["march.json"])
+  wait(1s)
+}
+
+test "starting over asks first, and can be undone" {
+  tab = open_tab("/")
+  choose(tab, "Start a blank newsletter")
+  tab.click("Cancel")
+  expect row_titles(tab).size == 7
+
+  choose(tab, "Start a blank newsletter")
+  tab.click("Replace")
+  expect row_titles(tab) == ["Unsubscribe"]
+  tab.click("Undo")
+  expect row_titles(tab).size == 7
+}
+
+test "a saved draft opens in another browser as the same message" {
+  tab = open_tab("/")
+  tab.click("Add divider")
+  choose(tab, "Save the draft to a file")
+
+  other = open_tab("/", browser: "laptop")
+  open_file(other, tab.downloads()[0].text())
+  expect copied_html(other) == copied_html(tab)
+}
+
+test "a file that isn't a draft changes nothing" {
+  tab = open_tab("/")
+  with_a_column_too_many = json.encode(samples.example()).replace("thirds", "halves")
+  open_file(tab, each("", "<html>", with_a_column_too_many))
+  expect tab.is_visible("march.json isn’t a Pennypost draft.")
+  tab.click("Cancel")
+  expect tab.is_disabled("Undo")
+}
