@@ -2,6 +2,7 @@ import icons { Icon }
 import ../draft
 import ../exporting
 import ./file_menu { FileMenu }
+import ./theme_picker { ThemePicker }
 
 pub view TopBar() {
   <header>
@@ -28,6 +29,7 @@ pub view TopBar() {
     >
       <Icon name={icons.redo_2}/>
     </button>
+    <ThemePicker/>
     <FileMenu/>
     <div class="copiers">
       <button on.click={exporting.copy_out(:plain)}>
