@@ -3,6 +3,7 @@ import browser
 import widgets/toasts
 import ./draft
 import ./rules/edition { Edition }
+import ./rules/reminders
 
 pub table Format | label: Str   | file_name: Str {
   html           | "HTML"       | "newsletter.html"
@@ -18,6 +19,7 @@ pub action copy_out(format: Format) {
       "Copied the {format.label}, {exported.byte_count().with_noun("byte", "bytes")}.",
       kind: :success,
     )
+    remind()
   } else {
     toasts.show("This browser wouldn’t copy it. Download it from the File menu.", kind: :error)
   }
@@ -25,6 +27,17 @@ pub action copy_out(format: Format) {
 
 pub fn download(format: Format) {
   Files.download(File([edition_in(format).text], format.file_name))
+  remind()
+}
+
+fn remind() {
+  count = draft.current.rows.all.count(row => reminders.for_row(row) is not none)
+  if count > 0 {
+    toasts.show(
+      "Before you send it, see the notes on {count.with_noun("row", "rows")}.",
+      kind: :warning,
+    )
+  }
 }
 
 fn edition_in(format: Format) -> Edition {

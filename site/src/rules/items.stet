@@ -20,6 +20,8 @@ pub type Role =
 // An item that `is_tight` sits directly under the one before it, with no blank line between them.
 pub data Item { role: Role, phrases: List<Phrase> = [], is_tight: Bool = false }
 
+pub fn Item.words(self) -> Text { @phrases.map(phrase => phrase.words).join("") }
+
 // What the two editions have to agree on: some words, and where they lead.
 pub data Wording { words: Text, link: Address? }
 
@@ -31,6 +33,8 @@ pub spec fn said_by(items: [Item]) -> List<Wording> { items.flat_map(said_by_ite
 
 // One column of a row, with the items of each of its blocks.
 pub data Column { percent: Int, blocks: List<List<Item>> }
+
+pub fn Column.items(self) -> List<Item> { @blocks.flat_map(block => block) }
 
 // A row that's ready to be written. A row of one block has one column.
 pub data Band { row: Int, tone: Tone, is_centered: Bool, columns: List<Column> }

@@ -1,9 +1,9 @@
 import ./blocks { Button, Columns, Entry, Heading, Story }
 
 fn outline(row: Row) -> List<Text> {
-  items = band_of(row).columns.flat_map(column => column.blocks.flat_map(block => block))
+  items = band_of(row).columns.flat_map(column => column.items())
   items.map(item => {
-    words = item.phrases.map(phrase => phrase.words).join("")
+    words = item.words()
     if item.is_tight { "tight {item.role.name}: {words}" } else { "{item.role.name}: {words}" }
   })
 }

@@ -49,7 +49,7 @@ pub fn label_of(body: Body) -> Text {
 
 // A row goes by the first words of each of its columns, or by its kind if it has none.
 pub fn title_of(row: Row) -> Text {
-  titles = items.columns_of(row).filter_map(column => first_words(column.blocks.flat_map(it => it)))
+  titles = items.columns_of(row).filter_map(column => first_words(column.items()))
   if titles.is_empty() { label_of(row.body) } else { titles.join(" · ") }
 }
 
@@ -62,6 +62,6 @@ const longest_title = 60
 fn first_words(all: [Item]) -> Text? {
   worded = all.filter(item => not item.phrases.is_empty())
   item = worded.first_where(it => it.role is not :label) else try worded.first()
-  words = item.phrases.map(phrase => phrase.words).join("")
+  words = item.words()
   if words.char_count() <= longest_title { words } else { "{words.first_chars(longest_title)}…" }
 }

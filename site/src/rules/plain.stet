@@ -57,7 +57,7 @@ table opening(role: Role) -> Str {
 const longest_underline = 60
 
 fn underline(item: Item) -> Ornament {
-  width = min(item.phrases.sum(phrase => phrase.words.char_count()), longest_underline)
+  width = min(item.words().char_count(), longest_underline)
   match item.role {
     :title | :heading => "\n" + "=".repeat(width)
     :subheading => "\n" + "-".repeat(width)

@@ -53,3 +53,6 @@
 .weight, .fate { font-size: 12px; font-variant-numeric: tabular-nums; text-align: end }
 .weight { grid-area: 1 / 3; color: var(--muted-foreground) }
 .fate { grid-area: 2 / 3; font-weight: 600 }
+
+.reminder { display: flex; gap: 6px; margin: 0 12px 8px 0; font-size: 12px }
+.reminder :global(svg) { flex: none; margin-top: 2px }

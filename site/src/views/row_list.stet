@@ -3,6 +3,7 @@ import icons { Icon }
 import extra/sortable { Sortable }
 import ../draft
 import ../rules/kinds { Kind }
+import ../rules/reminders
 import ../rules/rows { Row }
 import ./kind_icons { KindIcon, RowIcon }
 import ./row_editor { RowEditor }
@@ -49,6 +50,8 @@ pub view RowList() {
 
 view RowCard(row: Row) {
   live is_open = draft.open_row == row.id
+  live title = kinds.title_of(row)
+  live reminder = reminders.for_row(row)
 
   <div class="row-card" id="card-{row.id}">
     <button
@@ -57,7 +60,7 @@ view RowCard(row: Row) {
       on.click={if @is_open { draft.close() } else { draft.open(row.id) }}
     >
       <span class="emblem"><RowIcon body={row.body}/></span>
-      <strong>{kinds.title_of(row)}</strong>
+      <strong>{@title}</strong>
       <small>{kinds.label_of(row.body)}</small>
       <span class="weight">{draft.editions.html.size_of(row.id).with_noun("byte", "bytes")}</span>
       if draft.editions.html.cuts(row.id, draft.current.limit) {
@@ -65,5 +68,8 @@ view RowCard(row: Row) {
       }
     </button>
     if @is_open { <RowEditor row={row}/> }
+    if @reminder is some(reminder) {
+      <p class="reminder warning"><Icon name={icons.circle_alert}/>{reminder.text}</p>
+    }
   </div>
 }

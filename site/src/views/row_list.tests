@@ -39,3 +39,19 @@ test "a row is moved by the keys, unless the move is canceled" {
   expect row_titles(tab)[0] == first
   expect tab.texts(css(".sheet h1, .sheet h3"))[0] == first
 }
+
+test "a half-filled row has a note until it's finished, and copying points that out" {
+  tab = open_tab("/")
+  tab.click("Add button")
+  expect tab.texts(css(".reminder")) == ["There’s nothing in this row yet."]
+  tab.type("Words on the button", "Join")
+  expect tab.texts(css(".reminder")) == ["A link or a button has no address that works."]
+  tab.click("Copy HTML")
+  expect tab.is_visible("Before you send it, see the notes on 1 row.")
+  tab.type("Address", "a.org")
+  expect tab.texts(css(".reminder")) == []
+
+  open_row(tab, "Unsubscribe block")
+  tab.type("Address, or a merge tag such as *|UNSUB|*", "")
+  expect tab.texts(css(".reminder")) == ["The unsubscribe link needs an address."]
+}

@@ -1,0 +1,54 @@
+// Things in a row that the writer would want to fix before sending.
+import ./address { Address }
+import ./blocks { Block }
+import ./items
+import ./prose { Prose }
+import ./rows { Row }
+
+pub table Reminder | text: Str {
+  no_way_out       | "The unsubscribe link needs an address."
+  empty            | "There’s nothing in this row yet."
+  wordless_button  | "A button has no words, so it’s left out."
+  unlinked         | "A link or a button has no address that works."
+  false_footnote   | "A number in square brackets will look like a footnote in the plain text."
+}
+
+// The most pressing one, if there are several.
+pub fn for_row(row: Row) -> Reminder? {
+  lines = items.columns_of(row).flat_map(column => column.items())
+  if lines.is_empty() { return :empty }
+
+  about_links: Reminder? = match row.body {
+    :single(block) => for_block(block)
+    :columns(columns) =>
+      columns.stacks.flat_map(stack => stack.filter_map(it => for_block(it.block))).first()
+    :unsubscribe(block) if Address.read(block.address) is none => :no_way_out
+    :unsubscribe(block) => for_prose(block.reason)
+  }
+
+  if about_links is not none { return about_links }
+  if lines.any(item => has_bracketed_number(item.words())) { :false_footnote } else { none }
+}
+
+fn for_block(block: Block) -> Reminder? {
+  match block {
+    :story(story) => for_prose(story.body)
+    :list(lines) => for_prose(lines)
+    :button(button) if button.label.is_blank() => :wordless_button
+    :button(button) if Address.read(button.address) is none => :unlinked
+    :button(_) | :heading(_) | :quote(_) | :divider => none
+  }
+}
+
+fn for_prose(text: Prose) -> Reminder? {
+  if text.links.any(link => Address.read(link.address) is none) { :unlinked } else { none }
+}
+
+fn has_bracketed_number(words: Str) -> Bool {
+  words.split('[')
+    .list()[1..]
+    .any(rest => rest.cut(']') is (inside, some(_)) and inside.parse_digits(10) is not none)
+}
+
+expect has_bracketed_number("as [sic] in [12].")
+expect not has_bracketed_number("1] [] [a1] [2")
