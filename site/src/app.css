@@ -1,2 +1,5 @@
 .app { display: flex; flex-direction: column; height: 100dvh }
-main { flex: 1; min-height: 0 }
+main, .showing { display: flex; flex: 1; flex-direction: column; min-height: 0; margin: 0; padding: 0 }
+
+.sides { flex: none; margin: 0; border-top: 1px solid var(--border); background: var(--card) }
+.sides :global([role=tab]) { flex: 1; justify-content: center; height: 46px }

@@ -1,15 +1,20 @@
 // Pennypost, a composer for email newsletters.
 import site
+import viewport
 import extra/panes { Pane, Panes }
 import widgets/shortcuts { Command }
+import widgets/tabs
 import widgets/toasts
 import widgets/tooltips
 import ./draft
 import ./views/preview { Preview }
 import ./views/row_list { RowList }
 import ./views/top_bar { TopBar }
+import ./views/warnings { UnsubscribeWarning }
 
 const config = site.Config { base: "./" }
+
+const least_width_for_panes = 1000
 
 const side_by_side = [
   Pane { label: "Editor", size: 450, least: 380, most: 760 },
@@ -42,13 +47,39 @@ view Page() {
       </p>
     }
     <main>
-      <Panes panes={side_by_side}>
-        view pane(index) {
-          if index == 0 { <RowList/> } else { <Preview/> }
-        }
-      </Panes>
+      if viewport.width >= least_width_for_panes { <SideBySide/> } else { <OneAtATime/> }
     </main>
     <toasts.ToastList/>
     <tooltips.Tooltips/>
   </div>
+}
+
+view SideBySide() {
+  <Panes panes={side_by_side}>
+    view pane(index) {
+      if index == 0 { <RowList/> } else { <Preview/> }
+    }
+  </Panes>
+}
+
+view OneAtATime() {
+  <tabs.Panel id="sides" class="showing">
+    match draft.side {
+      :write => {
+        <UnsubscribeWarning/>
+        <RowList/>
+      }
+      :preview => <Preview/>
+    }
+  </tabs.Panel>
+  <tabs.Tabs
+    id="sides"
+    class="sides"
+    aria-label="Show"
+    items={draft.Side.all}
+    selected={draft.side}
+    on.select={draft.turn_to(value)}
+  >
+    view label(side) { {side.label} }
+  </tabs.Tabs>
 }

@@ -20,6 +20,14 @@ pub live is_unreadable = @saved.is_unreadable
 // The row whose fields are showing.
 pub var open_row: Int? = none
 
+// The half of the page that a small screen shows.
+pub table Side | label: Str {
+  write        | "Write"
+  preview      | "Preview"
+}
+
+pub var side = Side.write
+
 var history = History<Newsletter>.new(max_steps: 200)
 var latest_burst: Burst? = none
 var changed_at = Clock.monotonic()
@@ -59,11 +67,14 @@ fn forget_history() {
 // Opens a row, and brings it into view in both the list and the preview.
 pub fn open(id: Int) {
   @open_row = id
+  @side = :write
   Window.scroll_into_view("card-{id}")
   Window.scroll_into_view("shown-{id}")
 }
 
 pub fn close() { @open_row = none }
+
+pub fn turn_to(other: Side) { @side = other }
 
 pub fn add_row(row: Row) {
   position = @current.rows.place_for_new(@open_row)

@@ -3,6 +3,7 @@ import icons { Icon }
 import extra/code_view
 import widgets/tabs
 import ../draft
+import ../rules/styles
 import ./cut_mark { CutMark }
 import ./gauge { Gauge }
 import ./sheet { Sheet }
@@ -15,13 +16,13 @@ table Form | label: Str {
   source   | "HTML"
 }
 
-var shown = Form.wide
+var shown = if Window.size().0 < styles.sheet_width { Form.narrow } else { Form.wide }
 
 // Each form opens at the row that's being edited, or else at the cut.
 fn show(form: Form) {
   @shown = form
   if form is :wide | :narrow and draft.open_row is some(id) {
-    draft.open(id)
+    Window.scroll_into_view("shown-{id}")
   } else {
     Window.scroll_into_view("cut")
   }

@@ -1,6 +1,6 @@
 .window {
   color-scheme: light;
-  min-width: 632px;
+  min-width: 540px;
   min-height: 100%;
   padding-block: 28px;
 }

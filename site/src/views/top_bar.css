@@ -27,3 +27,10 @@ hgroup p { margin: 0; font-size: 12px; line-height: 1.3 }
 }
 
 .copiers { display: flex; gap: 8px }
+
+@media (width < 760px) {
+  header { flex-wrap: wrap; gap: 8px 0 }
+  h1 { margin-inline-start: 4px; font-size: 19px }
+  .copiers { width: 100% }
+  .copiers button { flex: 1 }
+}
