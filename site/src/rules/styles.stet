@@ -46,6 +46,11 @@ pub fn Look.row(self) -> Text {
   "background:{@background};text-align:{alignment}"
 }
 
+// A mail program that removes the doctype starts each nested table aligned to the left again.
+pub fn Look.nested_cell(self, padding: Str) -> Text {
+  if @is_centered { "{padding};text-align:center" } else { padding }
+}
+
 pub fn Look.item(self, role: Role) -> Text {
   (titles, text) = (@typeface.titles, @typeface.text)
   match role {

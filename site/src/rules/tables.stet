@@ -80,7 +80,7 @@ fn cells_tokens(cells: [Cell], look: Look) -> List<Token> {
 
   var all = List<Token>()
   for cell in cells {
-    all += table_row(padding_of(cell), nodes_tokens(cell.children, look))
+    all += table_row(look.nested_cell(padding_of(cell)), nodes_tokens(cell.children, look))
   }
 
   all

@@ -36,3 +36,10 @@ test "a column's blocks are the rows of a table, and a button is a table in one 
   expect tag_names(markup) == "tr td div table tr td ul li li tr td table tr td a div"
   expect markup.contains(`<!--[if mso]><td width="36%" valign="top"><![endif]-->`)
 }
+
+test "a centered row says so again in each nested cell" {
+  left: List<Entry> = [Entry { id: 1, block: :heading(Heading { title: "Hi" }) }]
+  columns = Columns { split: :halves, stacks: [left, []] }
+  expect markup_of(Row { body: :columns(columns), is_centered: true })
+    .contains(`<td style="padding:10px 14px;text-align:center"><h2`)
+}
