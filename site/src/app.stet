@@ -39,7 +39,7 @@ view Page() {
     }
   }
 
-  <div class="app" on.keydown={press(event)}>
+  <div class="app" on.keydown={press(event)} on.pointerdown={draft.end_burst()}>
     <TopBar/>
     if draft.is_unreadable {
       <p class="alert warning" role="alert">

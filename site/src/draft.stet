@@ -48,6 +48,8 @@ pub fn change(make_change: fn(edit Newsletter), burst: Burst? = none) {
   @saved.set(changed)
 }
 
+pub fn end_burst() { @latest_burst = none }
+
 pub fn undo_step() { travel(it => @history.undo(edit it)) }
 
 pub fn redo_step() { travel(it => @history.redo(edit it)) }
@@ -55,13 +57,13 @@ pub fn redo_step() { travel(it => @history.redo(edit it)) }
 fn travel(step: fn(edit Newsletter) -> Bool) {
   var changed = copy @current
   if step(edit changed) { @saved.set(changed) }
-  @latest_burst = none
+  end_burst()
 }
 
 // Once another tab has saved, undoing here would erase its work.
 fn forget_history() {
   @history.clear()
-  @latest_burst = none
+  end_burst()
 }
 
 // Opens a row, and brings it into view in both the list and the preview.

@@ -55,3 +55,22 @@ test "a damaged draft is reported" {
   tab.reload()
   expect tab.is_visible("Your saved draft couldn’t be read, so this is the example.")
 }
+
+test "deleting a block just after typing in it doesn't lose the typing" {
+  tab = open_tab("/")
+  helpers.open_row(tab, "Work party")
+  tab.click("Pond day")
+  tab.type("Title", "Newt night")
+  tab.click("Delete Newt night")
+  tab.click("Undo")
+  expect row_titles(tab)[3] == "Work party · Seed swap · Newt night"
+}
+
+test "undoing from inside a story brings back its link with its words" {
+  tab = open_tab("/")
+  before = copied_html(tab)
+  helpers.open_row(tab, "The seed swap is back")
+  tab.type("Text", "Oops")
+  tab.press("ctrl+z")
+  expect copied_html(tab) == before
+}

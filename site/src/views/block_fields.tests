@@ -64,4 +64,6 @@ test "Bold asks for a selection, and a second press takes it off" {
   expect tab.texts(css(".sheet b")) == ["Saturday, March 13", "now"]
   tab.click("Bold")
   expect tab.texts(css(".sheet b")) == ["Saturday, March 13"]
+  tab.press("ctrl+b")
+  expect tab.texts(css(".sheet b")) == ["Saturday, March 13", "now"]
 }

@@ -3,6 +3,7 @@
 import browser
 import icons { Icon }
 import page
+import ../draft
 import ../rules/prose { Link, Prose }
 import ../rules/stretch { Stretch }
 import ./fields { AddressField }
@@ -54,6 +55,20 @@ pub view ProseField(label: Str, content: Prose, on.change: Prose, is_main: Bool 
     Window.focus("prose-{@id}")
   }
 
+  // The browser's own undo would bring words back without their links.
+  fn press(key: KeyEvent) {
+    if key.alt or not (key.ctrl or key.meta) { return }
+    match key.key.lower_ascii() {
+      "b" => toggle_bold()
+      "k" => add_link()
+      "z" if key.shift => draft.redo_step()
+      "z" => draft.undo_step()
+      else => return
+    }
+
+    key.prevent_default()
+  }
+
   <div>
     <div class="row tools">
       <label for="prose-{@id}">{label}</label>
@@ -70,6 +85,7 @@ pub view ProseField(label: Str, content: Prose, on.change: Prose, is_main: Bool 
         value={content.text}
         autofocus={@takes_focus}
         on.input={retype(value)}
+        on.keydown={press(event)}
       ></textarea>
     </div>
   </div>
