@@ -46,3 +46,21 @@ test "a file that isn't a draft changes nothing" {
   tab.click("Cancel")
   expect tab.is_disabled("Undo")
 }
+
+test "a newsletter of a hundred rows is measured, cut at Gmail's limit and rescued" {
+  set_time_limit(120s)
+  var long = Newsletter { ..samples.example(), limit: newsletter.gmail_limit }
+  for _ in 0..17 {
+    for row in samples.example().rows.all { long.rows.insert(0, row) }
+  }
+
+  tab = open_tab("/")
+  open_file(tab, json.encode(long))
+  html = copied_html(tab)
+  expect tab.texts(css(".margin")) == ["{(html.size - 102_000).with_commas()} over"]
+  expect not html.first_bytes(102_000).contains("Unsubscribe</a>")
+
+  tab.click("Move it above the cut")
+  expect copied_html(tab).first_bytes(102_000).contains("Unsubscribe</a>")
+  expect tab.count(css(".alarm")) == 0 and tab.count(css("#cut")) == 1
+}

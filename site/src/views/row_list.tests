@@ -55,3 +55,13 @@ test "a half-filled row has a note until it's finished, and copying points that 
   tab.type("Address, or a merge tag such as *|UNSUB|*", "")
   expect tab.texts(css(".reminder")) == ["The unsubscribe link needs an address."]
 }
+
+test "a row's background and alignment reach the export" {
+  tab = open_tab("/")
+  open_row(tab, "The seed swap is back")
+  tab.click("Tinted")
+  tab.click("Center")
+  html = helpers.copied_html(tab)
+  line = html.lines().first_where(it => it.contains("The seed swap is back"))
+  expect line?.contains("background:#eef5e9;text-align:center") == true
+}
