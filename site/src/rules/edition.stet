@@ -15,10 +15,7 @@ pub fn Edition.new(take pieces: List<Piece>) -> Edition {
   claim result.pieces == pieces
 
   var text = "", ends = List<Size>()
-  for index, piece in pieces {
-    invariant text.bytes == joined(pieces[..index]) and ends.size == index
-    invariant every done, end in ends { end == joined(pieces[..done + 1]).size }
-
+  for piece in pieces {
     text.add(piece.text)
     ends.push(text.size)
   }

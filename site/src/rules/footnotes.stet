@@ -29,9 +29,7 @@ fn print_section(section: Section, edit notes: List<Footnote>) -> Text {
 
   var text = ""
   for index, part in section.parts {
-    invariant notes == old notes + notes_in(section.parts[..index], section.row)
     invariant notes.size == old notes.size + section.parts[..index].count(is_link)
-    invariant text.bytes == numbered(section.parts[..index], old notes.size)
 
     match part {
       :ornament(ornament) => text.add(ornament)

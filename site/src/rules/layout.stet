@@ -85,11 +85,7 @@ fn join_neighbors(nodes: [Node]) -> List<Node> {
   claim said_by_nodes(result) == said_by_nodes(nodes)
 
   var joined = List<Node>()
-  for index, node in nodes {
-    invariant said_by_nodes(joined) == said_by_nodes(nodes[..index])
-
-    add_below(edit joined, merge_lanes(node))
-  }
+  for node in nodes { add_below(edit joined, merge_lanes(node)) }
 
   joined
 }
@@ -100,8 +96,6 @@ fn add_below(edit nodes: List<Node>, node: Node) {
   if node is :wrapper(below) and nodes.last() is some(:wrapper(above)) {
     both = Node.wrapper(above + below)
     prove said_by_node(both) == said_by_node(:wrapper(above)) + said_by_node(node)
-    prove said_by_nodes(nodes)
-      == said_by_nodes(nodes[..nodes.size - 1]) + said_by_node(:wrapper(above))
     _ = nodes.pop()
     nodes.push(both)
   } else {

@@ -53,7 +53,8 @@ pub fn compose(newsletter: Newsletter) -> Message {
   var sections = List<Section>()
   for count, row in newsletter.rows.all {
     invariant sections.size == count and markup.size == count + 1
-    invariant tokens.said(markup[0].tokens) == []
+
+    // The editions agree on every row so far.
     invariant every index, section in sections {
       section.row == newsletter.rows.all[index].id and agree(markup[index + 1], section)
     }
@@ -93,7 +94,10 @@ pub fn Message.loses_unsubscribe(self, limit: Limit) -> Bool {
   claim result
     != (arrives(@html, @unsubscribe_row, limit) and arrives(@plain, @unsubscribe_row, limit))
 
+  // In the HTML, the block is one row of the sheet.
   proof edition.uncut_rows_arrive(@html, @unsubscribe_row, limit)
+
+  // In the plain text, its footnotes have to arrive too.
   proof edition.uncut_rows_arrive(@plain, @unsubscribe_row, limit)
   @html.cuts(@unsubscribe_row, limit) or @plain.cuts(@unsubscribe_row, limit)
 }

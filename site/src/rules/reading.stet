@@ -77,7 +77,6 @@ proof fn token_reads_back(token: Token, rest: [u8]) {
   match token {
     :doctype => tag_is_skipped("!doctype html".bytes, rest)
     :open(tag, attributes) => {
-      attributes_stay_inside(attributes)
       tag_is_skipped(tag.name.bytes + attributes.flat_map(written_attribute), rest)
     }
     :close(tag) => tag_is_skipped("/".bytes + tag.name.bytes, rest)
@@ -103,13 +102,9 @@ proof fn link_reads_back(address: [u8], style: [u8], words: [u8], rest: [u8]) {
   from_end = "</a>".bytes + rest
   from_words = escaped(words) + from_end
   from_style = " style=".bytes + quoted(style) + ">".bytes + from_words
-  from_address = escaped(address) + ("\"".bytes + from_style)
-  prove read(from_end, :text) == [Seen.link_end] + read(rest, :text)
   text_reads_back(words, :text, from_end)
   inside_is_skipped(" style=".bytes + quoted(style), from_words)
-  prove read("\"".bytes + from_style, :address) == read(from_style, :tag)
   text_reads_back(address, :address, "\"".bytes + from_style)
-  prove read("<a href=\"".bytes + from_address, :text) == read(from_address, :address)
 }
 
 proof fn text_reads_back(text: [u8], place: Place, rest: [u8]) {
@@ -126,10 +121,6 @@ proof fn text_reads_back(text: [u8], place: Place, rest: [u8]) {
 proof fn byte_reads_back(byte: u8, place: Place, rest: [u8]) {
   require place is not :tag
   claim read(escaped([byte]) + rest, place) == [seen(byte, place)] + read(rest, place)
-}
-
-proof fn attributes_stay_inside(attributes: [Attribute]) {
-  claim not attributes.flat_map(written_attribute).has('>')
 }
 
 proof fn tag_is_skipped(inside: [u8], rest: [u8]) {
