@@ -67,3 +67,17 @@ test "Bold asks for a selection, and a second press takes it off" {
   tab.press("ctrl+b")
   expect tab.texts(css(".sheet b")) == ["Saturday, March 13", "now"]
 }
+
+test "each field fills its own part of its block" {
+  tab = open_tab("/")
+  (title, upper_field, lower_field) = each(
+    ("The Watering Can", "Small line above", "Title"),
+    ("The seed swap is back", "Small line above", "Title"),
+    ("I came for the tomatoes", "What was said", "Who said it"),
+    ("Unsubscribe block", "Why they get this", "Words of the link"),
+  )
+  open_row(tab, title)
+  tab.type(lower_field, "Lower")
+  tab.type(upper_field, "Upper")
+  expect plain_text(tab).contains("Upper Lower")
+}

@@ -22,6 +22,8 @@ test "every size on the page is a byte count of what's copied" {
   plain = tab.copied() else panic("nothing was copied")
   expect tab.texts(css(".plain-size")) == ["Plain text: {plain.size.with_commas()} bytes"]
 
+  helpers.set_limit(tab, html.size)
+  expect tab.texts(css(".margin")) == ["0 to spare"]
   helpers.set_limit(tab, html.size - 1)
   expect tab.texts(css(".margin")) == ["1 over"]
 }

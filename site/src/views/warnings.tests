@@ -37,3 +37,19 @@ test "if no place would do, the page says so and the warning stays" {
   expect tab.is_visible("Moving it wouldn’t be enough. Raise the limit, or use fewer words.")
   expect tab.count(css(".alarm")) == 1 and row_titles(tab) == titles
 }
+
+test "the warning also shows when only the plain edition loses the link" {
+  tab = open_tab("/")
+  set_limit(tab, 1000)
+  tab.click("Move it above the cut")
+  expect tab.is_visible("Moving it wouldn’t be enough. Raise the limit, or use fewer words.")
+
+  set_limit(tab, 1200)
+  tab.click("Move it above the cut")
+  expect tab.count(css(".alarm")) == 0
+
+  // The plain edition is 1,166 bytes, and its first footnote ends over 100 short of that.
+  set_limit(tab, 1000)
+  expect end_of(unsubscribe_ending, copied_html(tab)) <= 1000
+  expect tab.has_text(css(".alarm"), "The HTML keeps it, but the plain text is cut short")
+}
