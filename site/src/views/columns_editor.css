@@ -13,6 +13,16 @@
 .block-card { flex: 1; min-width: 0 }
 .block-card .fields { margin: 4px 10px 12px -26px }
 .top { display: flex; align-items: center; padding-inline-end: 4px }
-.block-title { flex: 1; gap: 8px; justify-content: start; min-width: 0; height: 38px }
+
+.block-title {
+  display: flex;
+  flex: 1;
+  gap: 8px;
+  align-items: center;
+  justify-content: start;
+  min-width: 0;
+  height: 38px;
+}
+
 .block-title span { overflow: hidden; text-overflow: ellipsis; white-space: nowrap }
 .block-title :global(svg) { flex: none; color: var(--primary-text) }
