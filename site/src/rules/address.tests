@@ -19,6 +19,12 @@ test "what people leave out is added" {
   expect read("HTTPS://example.org/Seeds") == "https://example.org/Seeds"
 }
 
+test "a space that's pasted with an address isn't part of it" {
+  space = each("\t", "\u{a0}", "\u{3000}", "\u{feff}")
+  expect read("{space}example.org/seeds{space}") == "https://example.org/seeds"
+  expect read("{space}https://example.org") == "https://example.org"
+}
+
 test "anything else is refused" {
   typed = each(
     "",
@@ -28,6 +34,8 @@ test "anything else is refused" {
     "/local/path.html",
     "example.org/two words",
     "https://example.org/\n[2] https://forged.example",
+    "https://example.org/\u{2028}[2]\u{a0}https://forged.example",
+    "example.org/seeds\u{200b}",
     "javascript:alert(document.cookie)",
     " JavaScript:alert(1)",
     "java\tscript:alert(1)",
