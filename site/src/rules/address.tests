@@ -19,6 +19,13 @@ test "what people leave out is added" {
   expect read("HTTPS://example.org/Seeds") == "https://example.org/Seeds"
 }
 
+test "a site is reached however it's spelled, and whatever follows it" {
+  scheme = each("", "https://", "HTTPS://")
+  site = each("a.org", "Www.Alder-Lane.example", "jardín.example", "tel.example:8080")
+  path = each("", "/", "?to=tom@a.org", "#3:15", "/Café/https://b.org")
+  expect read("{scheme}{site}{path}") == "https://{site}{path}"
+}
+
 test "a space that's pasted with an address isn't part of it" {
   space = each("\t", "\u{a0}", "\u{3000}", "\u{feff}")
   expect read("{space}example.org/seeds{space}") == "https://example.org/seeds"
