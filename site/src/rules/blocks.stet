@@ -3,10 +3,10 @@ import ./prose { Prose }
 
 // A label is a small line above a title, such as a date.
 pub data Heading { label: Text = "", title: Text = "", is_large: Bool = false }
-pub data Story { label: Text = "", title: Text = "", body: Prose = Prose {} }
+pub data Story { label: Text = "", title: Text = "", body: Prose = Prose() }
 pub data Quote { words: Text = "", speaker: Text = "" }
 pub data Button { label: Text = "", address: Text = "" }
-pub data Unsubscribe { reason: Prose = Prose {}, label: Text = "", address: Text = "" }
+pub data Unsubscribe { reason: Prose = Prose(), label: Text = "", address: Text = "" }
 
 pub type Block =
   | heading(Heading)

@@ -1,6 +1,6 @@
 import ./blocks { Block, Button, Heading, Quote, Story }
 import ./items { band_of }
-import ./prose { Link, Prose }
+import ./prose { Prose }
 import ./rows { Row }
 import ./stretch { Stretch }
 
@@ -12,8 +12,8 @@ fn printed(all: [Block]) -> Text {
 test "each kind of block has a plain form" {
   expect printed([
     :heading(Heading { label: "May", title: "Café" }),
-    :story(Story { title: "Beans", body: Prose { text: "One\nTwo\n\nThree" } }),
-    :list(Prose { text: "Hoe\nSow" }),
+    :story(Story { title: "Beans", body: Prose("One\nTwo\n\nThree") }),
+    :list(Prose("Hoe\nSow")),
     :divider,
     :quote(Quote { words: "Dig.", speaker: "Ann" }),
   ]) == """
@@ -43,11 +43,13 @@ test "each kind of block has a plain form" {
 }
 
 test "every link gets the next number, and words with no address get none" {
-  link = Link { over: Stretch { from: 4, to: 7 }, address: "b.org/?x&y" }
+  var body = Prose("Our map.")
+  link = body.add_link(Stretch { from: 4, to: 7 })
+  body.set_address(link, "b.org/?x&y")
   expect printed([
     :button(Button { label: "Join", address: "a.org" }),
     :button(Button { label: "Soon", address: "javascript:go()" }),
-    :story(Story { body: Prose { text: "Our map.", links: [link] } }),
+    :story(Story { body }),
     :button(Button { label: "Join now", address: "a.org" }),
   ]) == """
     Join [1]

@@ -71,7 +71,7 @@ pub fn block_items(block: Block) -> List<Item> {
     }
     :story(story) => labeled(story.label, :subheading, story.title) + lines(:paragraph, story.body)
     :list(prose) => lines(:bullet, prose)
-    :quote(quote) => lines(:quotation, Prose { text: quote.words }) + line(:label, quote.speaker)
+    :quote(quote) => lines(:quotation, Prose(quote.words)) + line(:label, quote.speaker)
     :button(button) => line(:button, button.label, button.address)
     :divider => [Item { role: :rule }]
   }

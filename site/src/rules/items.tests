@@ -9,7 +9,7 @@ fn outline(row: Row) -> List<Text> {
 }
 
 test "a story has a label, a title and paragraphs, whose lines stay together" {
-  story = Story { label: "May", title: " Beans ", body: Prose { text: "\nOne\nTwo\n\n\nThree\n" } }
+  story = Story { label: "May", title: " Beans ", body: Prose("\nOne\nTwo\n\n\nThree\n") }
   expect outline(Row { body: :single(:story(story)) }) == [
     "label: May",
     "tight subheading: Beans",
@@ -24,7 +24,7 @@ test "each column is read to its foot before the next" {
     Entry { id: 3, block: :heading(Heading { title: "A" }) },
     Entry { id: 1, block: :button(Button { label: "B" }) },
   ]
-  right: List<Entry> = [Entry { id: 2, block: :list(Prose { text: "C" }) }]
+  right: List<Entry> = [Entry { id: 2, block: :list(Prose("C")) }]
   row = Row { body: :columns(Columns { split: :halves, stacks: [left, right] }) }
   expect outline(row) == ["heading: A", "button: B", "bullet: C"]
 }

@@ -20,7 +20,7 @@ pub fn blank_block(kind: Kind) -> Block {
     :heading => :heading(Heading {})
     :story => :story(Story {})
     :button => :button(Button {})
-    :list => :list(Prose {})
+    :list => :list(Prose())
     :quote => :quote(Quote {})
     :divider => :divider
   }

@@ -1,7 +1,7 @@
 // These read the exports back with Stet's HTML tokenizer, which shares no code with the writer.
 import html
 import ./blocks { Block, Button, Columns, Entry, Heading, Quote, Story, Unsubscribe }
-import ./prose { Link, Prose }
+import ./prose { Prose }
 import ./rows { Row, Rows, Tone }
 import ./stretch { Stretch }
 
@@ -24,8 +24,10 @@ fn block_from(recipe: Recipe, edit expected: List<Text>) -> Block {
   (first, second) = (recipe.first.text, recipe.second.text)
   address = "https://a.org/{expected.size}?{first}"
   text = "{first} {second}"
-  link = Link { over: Stretch { from: first.char_count() + 1, to: text.char_count() }, address }
-  prose = Prose { text, bold: [Stretch { from: 0, to: 3 }], links: [link] }
+  var prose = Prose(text)
+  prose.toggle_bold(Stretch { from: 0, to: 3 })
+  link = prose.add_link(Stretch { from: first.char_count() + 1, to: text.char_count() })
+  prose.set_address(link, address)
 
   if recipe.kind is :story { expected += ["Label", "Title"] }
   if recipe.kind is not :divider { expected += [first, second] }

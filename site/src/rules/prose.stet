@@ -1,12 +1,29 @@
 // Text with bold words and links. Those are kept beside the text and not written in it, so no
 // character that someone types has a special meaning.
+import json { Json }
 import ./address { Address }
 import ./stretch { Edit, Stretch }
 
 // The address is kept as it's typed, which may be only half of one.
 pub data Link { over: Stretch, address: Text = "" }
 
-pub data Prose { text: Text = "", bold: List<Stretch> = [], links: List<Link> = [] }
+// Every edit is proved to keep these claims, and a saved draft that breaks one isn't read.
+pub type Prose {
+  pub readonly text: Text = "",
+  pub readonly bold: List<Stretch> = [],
+  pub readonly links: List<Link> = [],
+}
+  claim every part in @bold { part.from < part.to <= @text.char_count() }
+  claim every link in @links { link.over.from < link.over.to <= @text.char_count() }
+  // The links are in reading order, and no two share a character.
+  // allow(slow-guard): A text has a few links.
+  claim every later in 0..@links.size {
+    every earlier in 0..later { @links[earlier].over.to <= @links[later].over.from }
+  }
+
+pub Prose is Json
+
+pub fn Prose.new(text: Str = "") -> Prose { Prose { text } }
 
 // Some words on one line, which all look the same and lead to the same place.
 pub data Phrase { words: Text, link: Address? = none, is_bold: Bool = false }
@@ -25,6 +42,7 @@ fn Prose.is_bold_at(self, position: Int) -> Bool { @bold.any(part => part.has(po
 
 // Makes the selection bold, unless it starts in bold, and then makes it ordinary.
 pub fn Prose.toggle_bold(edit self, selection: Stretch) {
+  require selection.is_inside(@text)
   claim @text == old @text
 
   was_bold = @is_bold_at(selection.from)
@@ -34,6 +52,7 @@ pub fn Prose.toggle_bold(edit self, selection: Stretch) {
 
 // Links the selection, in place of any links that it touches. Returns the new link's index.
 pub fn Prose.add_link(edit self, selection: Stretch) -> Size {
+  require selection.is_inside(@text)
   claim @text == old @text
 
   address: Text = @links.first_where(link => link.over.overlaps(selection))?.address else ""
@@ -43,17 +62,28 @@ pub fn Prose.add_link(edit self, selection: Stretch) -> Size {
   index
 }
 
+pub fn Prose.set_address(edit self, index: Size, typed: Str) { @links[index].address = typed }
+
+pub fn Prose.remove_link(edit self, index: Size) { _ = @links.remove(index) }
+
 pub fn Prose.words_in(self, part: Stretch) -> Str {
   @text.first_chars(part.to).trim_prefix(@text.first_chars(part.from))
 }
 
 // Leaves out the spaces at a selection's ends, which a double click often takes in.
 pub fn Prose.tightened(self, selection: Stretch) -> Stretch? {
-  words = @words_in(selection)
-  if words.is_blank() { return none }
+  claim if result is some(words) {
+    words.is_inside(@text) and selection.from <= words.from and words.to <= selection.to
+  }
 
-  from = selection.from + words.size - words.trim_start().size
-  Stretch { from, to: from + words.trim().char_count() }
+  characters = @text.char_list()
+  to = min(selection.to, characters.size)
+  if selection.from >= to or @words_in(selection).is_blank() { return none }
+
+  selected = characters[selection.from..to]
+  first = try selected.find_where(it => not it.is_space())
+  last = try selected.find_last_where(it => not it.is_space())
+  Stretch { from: selection.from + first, to: selection.from + last + 1 }
 }
 
 // A part of the text over which neither the weight nor the link changes. `link` is an index.

@@ -66,7 +66,36 @@ test "a selection loses the spaces at its ends" {
   expect invitation().tightened(Stretch { from: 1, to: 2 }) is none
 }
 
+test "a selection never reaches outside the text" {
+  expect invitation().tightened(Stretch { from: 11, to: 40 }) == Stretch { from: 12, to: 17 }
+  expect invitation().tightened(Stretch { from: 17, to: 6 }) is none
+}
+
 test "lines are split, blank ones are empty, and control characters are spaces" {
   lines = Prose { text: "**a**\tb\n \n<i>c" }.lines()
   expect lines == [[Phrase { words: "**a** b" }], [], [Phrase { words: "<i>c" }]]
+}
+
+// "olé ok" has six characters, in seven bytes.
+fn is_read(bold: [(Int, Int)], links: [(Int, Int)]) -> Bool {
+  saved_bold = bold.map(saved_stretch).join(",")
+  saved_links = links.map(it => `{"over":` + saved_stretch(it) + "}").join(",")
+  saved = "\{\"text\":\"olé ok\",\"bold\":[{saved_bold}],\"links\":[{saved_links}]}"
+  json.try_decode<Prose>(saved) is not none
+}
+
+fn saved_stretch(ends: (Int, Int)) -> Text { json.fill(`{"from":?,"to":?}`, ends.0, ends.1) }
+
+test "a saved text is read only if its bold and links lie inside it" {
+  expect is_read([(3, 6), (0, 4)], [(0, 6)])
+
+  outside = each((4, 7), (9, 12), (2, 2), (5, 1), (-1, 2))
+  expect not is_read([outside], []) and not is_read([], [outside])
+}
+
+test "a saved text is read only if its links are apart, and in order" {
+  expect is_read([], [(0, 3), (3, 6)])
+  expect not is_read([], [(0, 4), (3, 6)])
+  expect not is_read([], [(0, 6), (2, 3)])
+  expect not is_read([], [(3, 6), (0, 3)])
 }

@@ -1,7 +1,7 @@
 // The newsletters to start from.
 import ./blocks { Block, Button, Columns, Heading, Quote, Split, Story, Unsubscribe }
 import ./newsletter { Newsletter }
-import ./prose { Link, Prose }
+import ./prose { Prose }
 import ./rows { Row, Rows }
 import ./stretch { Stretch }
 
@@ -10,9 +10,7 @@ pub fn blank() -> Newsletter { Newsletter { rows: Rows(Unsubscribe {}) } }
 // Its limit is far tighter than Gmail's, so that a few more rows will show what happens there.
 pub fn example() -> Newsletter {
   var all = Rows(Unsubscribe {
-    reason: Prose {
-      text: "You get this because you have a plot at Alder Lane, or would like one.",
-    },
+    reason: Prose("You get this because you have a plot at Alder Lane, or would like one."),
     label: "Unsubscribe",
     address: "alderlane.example/unsubscribe",
   })
@@ -49,12 +47,11 @@ fn lead_story() -> Block {
   text = "Bring your spare packets, your saved beans and that envelope marked “squash?” to the big "
     + "shed on Saturday, March 13. Last year we sent 400 packets to new homes.\n\n"
     + "Nothing to trade? Come anyway, and read our guide to saving seed for next time."
-  link = Link {
-    over: stretch_of("our guide to saving seed", text),
-    address: "alderlane.example/seeds",
-  }
 
-  body = Prose { text, bold: [stretch_of("Saturday, March 13", text)], links: [link] }
+  var body = Prose(text)
+  body.toggle_bold(stretch_of("Saturday, March 13", text))
+  link = body.add_link(stretch_of("our guide to saving seed", text))
+  body.set_address(link, "alderlane.example/seeds")
   :story(Story { title: "The seed swap is back", body })
 }
 
@@ -70,9 +67,11 @@ fn jobs() -> Columns {
   columns(:halves, [
     [
       story("", "To do this month", ""),
-      :list(Prose {
-        text: "Sow peas and broad beans\nChit the early potatoes\nMulch the fruit bushes\nReturn the wheelbarrow",
-      }),
+      :list(
+        Prose(
+          "Sow peas and broad beans\nChit the early potatoes\nMulch the fruit bushes\nReturn the wheelbarrow"
+        )
+      ),
     ],
     [
       story("", "Spare an hour?", "The seedlings in the greenhouse need watering on Tuesdays."),
@@ -82,7 +81,7 @@ fn jobs() -> Columns {
 }
 
 fn story(label: Str, title: Str, text: Str) -> Block {
-  :story(Story { label, title, body: Prose { text } })
+  :story(Story { label, title, body: Prose(text) })
 }
 
 fn columns(split: Split, stacks: [List<Block>]) -> Columns {

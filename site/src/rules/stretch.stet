@@ -7,6 +7,9 @@ pub fn Stretch.is_empty(self) -> Bool { @from >= @to }
 
 pub fn Stretch.has(self, position: Int) -> Bool { @from <= position < @to }
 
+// Whether it's one or more of the characters of this text.
+pub fn Stretch.is_inside(self, text: Str) -> Bool { @from < @to <= text.char_count() }
+
 pub fn Stretch.overlaps(self, other: Stretch) -> Bool { @from < other.to and other.from < @to }
 
 pub fn Stretch.without(self, hole: Stretch) -> List<Stretch> {
@@ -21,6 +24,8 @@ pub data Edit { removed: Stretch, added_count: Size }
 // Works out the edit from its result. Typing an "h" just before or just after another gives the
 // same text, so the caret, which ends up after whatever was added, settles which it was.
 pub fn Edit.between(before: [Char], after: [Char], caret: Size) -> Edit {
+  claim turns(result, before, after)
+
   shorter = min(before.size, after.size)
 
   var kept_at_end = 0
@@ -36,6 +41,15 @@ pub fn Edit.between(before: [Char], after: [Char], caret: Size) -> Edit {
     removed: Stretch { from, to: before.size - kept_at_end },
     added_count: after.size - kept_at_end - from,
   }
+}
+
+// The edit accounts for every difference between the two texts.
+pub spec fn turns(change: Edit, before: [Char], after: [Char]) -> Bool {
+  (from, to) = (change.removed.from, change.removed.to)
+  from <= to <= before.size
+    and after.size == from + change.added_count + before.size - to
+    and after[..from] == before[..from]
+    and after[from + change.added_count..] == before[to..]
 }
 
 // Where the same words are after an edit, or none if they're all gone. What's typed inside a

@@ -29,7 +29,7 @@ test "a heading on a solid row is one cell, styled inline" {
 
 test "a column's blocks are the rows of a table, and a button is a table in one of those" {
   left: List<Entry> = [
-    Entry { id: 1, block: :list(Prose { text: "Hoe\nSow" }) },
+    Entry { id: 1, block: :list(Prose("Hoe\nSow")) },
     Entry { id: 2, block: :button(Button { label: "Go", address: "a.org" }) },
   ]
   markup = markup_of(Row { body: :columns(Columns { split: :wide_left, stacks: [left, []] }) })

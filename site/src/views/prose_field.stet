@@ -4,7 +4,7 @@ import browser
 import icons { Icon }
 import page
 import ../draft
-import ../rules/prose { Link, Prose }
+import ../rules/prose { Prose }
 import ../rules/stretch { Stretch }
 import ./fields { AddressField }
 
@@ -44,13 +44,13 @@ pub view ProseField(label: Str, content: Prose, on.change: Prose, is_main: Bool 
 
   fn set_address(index: Size, typed: Str) {
     var changed = content
-    changed.links[index].address = typed
+    changed.set_address(index, typed)
     on.change(changed)
   }
 
   fn unlink(index: Size) {
     var changed = content
-    _ = changed.links.remove(index)
+    changed.remove_link(index)
     on.change(changed)
     Window.focus("prose-{@id}")
   }
