@@ -2,7 +2,7 @@
 // character that someone types has a special meaning.
 import json { Json }
 import ./address { Address }
-import ./stretch { Edit, Stretch }
+import ./stretch { Edit, Stretch, drift }
 
 // The address is kept as it's typed, which may be only half of one.
 pub data Link { over: Stretch, address: Text = "" }
@@ -32,6 +32,21 @@ pub data Phrase { words: Text, link: Address? = none, is_bold: Bool = false }
 pub fn Prose.retype(edit self, text: Str, caret: Size) {
   claim @text == text
 
+  // Words that the typing didn't touch keep their link and their bold.
+  claim every was in old @links {
+    if drift(was.over, (old @text).char_list(), text.char_list(), caret) is some(shift) {
+      any link in @links {
+        link.over.is_moved(was.over, shift) and link.address == was.address
+      }
+    }
+  }
+
+  claim every was in old @bold {
+    if drift(was, (old @text).char_list(), text.char_list(), caret) is some(shift) {
+      any part in @bold { part.is_moved(was, shift) }
+    }
+  }
+
   change = Edit.between(@text.char_list(), text.char_list(), caret)
   @bold = @bold.filter_map(part => part.after(change))
   @links = @links.filter_map(link => some(Link { ..link, over: try link.over.after(change) }))
@@ -43,7 +58,15 @@ fn Prose.is_bold_at(self, position: Int) -> Bool { @bold.any(part => part.has(po
 // Makes the selection bold, unless it starts in bold, and then makes it ordinary.
 pub fn Prose.toggle_bold(edit self, selection: Stretch) {
   require selection.is_inside(@text)
-  claim @text == old @text
+  claim @text == old @text and @links == old @links
+  claim every position: Int {
+    @is_bold_at(position)
+      == if selection.has(position) {
+        not (old self).is_bold_at(selection.from)
+      } else {
+        (old self).is_bold_at(position)
+      }
+  }
 
   was_bold = @is_bold_at(selection.from)
   @bold = @bold.flat_map(part => part.without(selection))
@@ -53,7 +76,10 @@ pub fn Prose.toggle_bold(edit self, selection: Stretch) {
 // Links the selection, in place of any links that it touches. Returns the new link's index.
 pub fn Prose.add_link(edit self, selection: Stretch) -> Size {
   require selection.is_inside(@text)
-  claim @text == old @text
+  claim @text == old @text and @bold == old @bold
+  claim result < @links.size and @links[result].over == selection
+  claim @links.without(result)
+    == (old @links).filter(it => it.over.to <= selection.from or selection.to <= it.over.from)
 
   address: Text = @links.first_where(link => link.over.overlaps(selection))?.address else ""
   @links.retain(link => not link.over.overlaps(selection))

@@ -26,6 +26,12 @@ pub data Edit { removed: Stretch, added_count: Size }
 pub fn Edit.between(before: [Char], after: [Char], caret: Size) -> Edit {
   claim turns(result, before, after)
 
+  // It takes in nothing past the caret, and starts at the first difference.
+  claim if is_same_past(caret, before, after) { result.removed.from + result.added_count == caret }
+  claim result.removed.is_empty()
+    or result.added_count == 0
+    or before[result.removed.from] != after[result.removed.from]
+
   shorter = min(before.size, after.size)
 
   var kept_at_end = 0
@@ -44,12 +50,35 @@ pub fn Edit.between(before: [Char], after: [Char], caret: Size) -> Edit {
 }
 
 // The edit accounts for every difference between the two texts.
-pub spec fn turns(change: Edit, before: [Char], after: [Char]) -> Bool {
+spec fn turns(change: Edit, before: [Char], after: [Char]) -> Bool {
   (from, to) = (change.removed.from, change.removed.to)
   from <= to <= before.size
     and after.size == from + change.added_count + before.size - to
     and after[..from] == before[..from]
     and after[from + change.added_count..] == before[to..]
+}
+
+spec fn is_same_past(caret: Size, before: [Char], after: [Char]) -> Bool {
+  kept = after.size - caret
+  0 <= kept <= before.size and before[before.size - kept..] == after[caret..]
+}
+
+// How far a stretch's words have moved, if the typing was all after them or all before them.
+pub spec fn drift(part: Stretch, before: [Char], after: [Char], caret: Size) -> Int? {
+  claim if result is some(shift) {
+    0 <= part.from + shift <= part.to + shift <= after.size
+      and part.to <= before.size
+      and after[part.from + shift..part.to + shift] == before[part.from..part.to]
+  }
+
+  growth = after.size - before.size
+  if not (is_same_past(caret, before, after) and part.from < part.to <= before.size) { return none }
+  if part.to <= min(caret, caret - growth) and after[..part.to] == before[..part.to] { return 0 }
+  if part.from + growth >= caret { growth } else { none }
+}
+
+pub spec fn Stretch.is_moved(self, was: Stretch, shift: Int) -> Bool {
+  @from == was.from + shift and @to == was.to + shift
 }
 
 // Where the same words are after an edit, or none if they're all gone. What's typed inside a
