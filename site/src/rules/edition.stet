@@ -46,6 +46,11 @@ pub fn Edition.split_at(self, limit: Int) -> (Str, Str) {
   require limit >= 0
   claim result.0.size <= limit and result.0.bytes + result.1.bytes == @text.bytes
 
+  // It keeps every character that fits.
+  claim every end in 0..=min(limit, @text.size) {
+    if @text.is_boundary(end) { end <= result.0.size }
+  }
+
   kept = @text.first_bytes(limit)
   (kept, @text[kept.size..])
 }

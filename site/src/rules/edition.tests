@@ -20,3 +20,10 @@ test "a row that ends exactly at the limit isn't cut" {
   expect example().cuts(1, 5) and not example().cuts(1, 6)
   expect example().cuts(2, 12) and not example().cuts(2, 13)
 }
+
+test "a limit keeps each character that fits whole, and no more" {
+  edition = example()
+  expect [0, 4, 5, 6, 9, 10, 13, 14, 15].map(limit => Int(edition.split_at(limit).0.size))
+    == [0, 4, 4, 6, 6, 10, 13, 14, 14]
+  expect edition.split_at(9).1 == "🌱\nok."
+}

@@ -26,6 +26,7 @@ pub type Message {
   claim every index, section in @sections { agree(@markup[index + 1], section) }
   claim tokens.said(@markup[0].tokens) == []
     and tokens.said(@markup[@sections.size + 1].tokens) == []
+  claim @markup[0].row is none and @markup[@sections.size + 1].row is none
   // The exports are those rows written out, and nothing else.
   claim @html.pieces.size == @markup.size
   claim every index, piece in @html.pieces { is_written_from(piece, @markup[index]) }

@@ -1,8 +1,10 @@
 // Nests a row's tokens into the tree that the preview draws, so that the preview has the export's
 // own tables and styles, and finds the letter at which the limit cuts it off.
-import ./edition { Edition }
+import ./edition { Edition, joined }
 import ./items { Wording }
-import ./tokens { Attribute, Tag, Token, escape, write_token }
+import ./message { Message }
+import ./newsletter { Limit }
+import ./tokens { Attribute, Tag, Token, escape, escaped, write_token, written_token }
 
 pub data Element { tag: Tag, style: Text, children: List<Shown> = [] }
 pub data Anchor { address: Text, style: Text, children: List<Shown> }
@@ -12,11 +14,45 @@ pub type Shown = element(Element) | anchor(Anchor) | words(Text) | lost_words(Te
 pub type Fate = kept | cut(Int) | lost
 
 // A cut in the frame is marked in the nearest row.
-pub fn fate_of_row(html: Edition, position: Size, limit: Int) -> Fate {
+pub fn fate_of_row(html: Edition, position: Size, limit: Limit) -> Fate {
+  require position + 2 < html.pieces.size
+
+  claim never panics
+
+  // A row is shown whole only if all of it arrives, and as lost only if none of it does.
+  claim match result {
+    :kept => joined(html.pieces[..position + 2]).size <= limit
+    :cut(room) => joined(html.pieces[..position + 1]).size + room == limit
+    :lost => joined(html.pieces[..position + 1]).size > limit
+  }
+
   (start, end) = (html.start_of(position + 1), html.start_of(position + 2))
   is_last = html.pieces[position + 2].row is none
   if limit >= (if is_last { html.byte_count() } else { end }) { return :kept }
   if limit >= start or position == 0 { :cut(limit - start) } else { :lost }
+}
+
+// An export that's over the limit has its mark in exactly one row, and one that fits has none.
+pub proof fn one_row_is_cut(message: Message, limit: Limit) {
+  spec count = message.markup.size - 2
+  claim (limit < message.html.text.size)
+    == any position in 0..count { fate_of_row(message.html, position, limit) is :cut(_) }
+  claim every later in 0..count {
+    every earlier in 0..later {
+      fate_of_row(message.html, earlier, limit) is :kept
+        or fate_of_row(message.html, later, limit) is :lost
+    }
+  }
+
+  cut_comes_before_loss(message, limit, count - 1)
+}
+
+proof fn cut_comes_before_loss(message: Message, limit: Limit, last: Size) {
+  require last < message.markup.size - 2
+  claim fate_of_row(message.html, last, limit) is :kept
+    or any position in 0..=last { fate_of_row(message.html, position, limit) is :cut(_) }
+
+  if last > 0 { cut_comes_before_loss(message, limit, last - 1) }
 }
 
 pub fn of(row: [Token], fate: Fate) -> List<Shown> {
@@ -83,16 +119,58 @@ fn Builder.add_wording(edit self, wording: Wording, style: Str) {
 
 // How much of the words is in the first `room` bytes of their markup, in whole characters.
 fn size_within(wording: Wording, style: Str, room: Int) -> Size {
+  claim result <= wording.words.size and wording.words.is_boundary(result)
+  claim every end in 1..=wording.words.size {
+    if wording.words.is_boundary(end) {
+      (end <= result) == (bytes_through(wording, style, end) <= room)
+    }
+  }
+
   end_tag = if wording.link is none { "" } else { "</a>" }
   var used = write_token(:wording(wording, style)).size - escape(wording.words).size - end_tag.size
   var size = 0
+  proof more_words_take_more_bytes(wording, style)
   for character in wording.words.chars {
+    invariant size <= wording.words.size and wording.words.is_boundary(size)
+    invariant _rest.bytes == wording.words.bytes[size..]
+    invariant used == bytes_through(wording, style, size) and (size == 0 or used <= room)
+
+    spec next = size + "{character}".size
+    prove next <= wording.words.size and wording.words.bytes[size..next] == "{character}".bytes
+    prove every inside in size + 1..next { not wording.words.is_boundary(inside) }
+    prove escaped(wording.words.bytes[size..])
+      == escaped("{character}".bytes) + escaped(wording.words.bytes[next..])
     used += escape("{character}").size
     if used > room { break }
     size += "{character}".size
   }
 
   size
+}
+
+// How many bytes of a wording's markup it takes to show its words as far as `end`.
+spec fn bytes_through(wording: Wording, style: Str, end: Int) -> Int {
+  require 0 <= end <= wording.words.size
+
+  end_tag = if wording.link is none { "" } else { "</a>" }
+  written_token(:wording(wording, style)).size
+    - escaped(wording.words.bytes[end..]).size
+    - end_tag.size
+}
+
+proof fn more_words_take_more_bytes(wording: Wording, style: Str) {
+  claim every far in 0..=wording.words.size {
+    every near in 0..=far {
+      bytes_through(wording, style, near) <= bytes_through(wording, style, far)
+    }
+  }
+
+  words = wording.words.bytes
+  prove every far in 0..=words.size {
+    every near in 0..=far { escaped(words[near..]).size >= escaped(words[far..]).size }
+  } by {
+    prove escaped(words[near..]) == escaped(words[near..far]) + escaped(words[far..])
+  }
 }
 
 // The preview sheds the page's own styles, and these attributes lose their effect along with those.

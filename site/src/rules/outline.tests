@@ -1,15 +1,18 @@
 import html
+import sim
 import ./message { compose }
+import ./newsletter { Limit, Newsletter }
+import ./recipes { Recipe }
 import ./samples
 
-// The words that are kept, with scissors for the mark.
-fn kept_text(nodes: [Shown]) -> Text {
+// The words, with scissors for the mark.
+fn text_of(nodes: [Shown], shows_lost: Bool = false) -> Text {
   nodes
     .map(node => match node {
-      :element(it) => kept_text(it.children)
-      :anchor(it) => kept_text(it.children)
+      :element(it) => text_of(it.children, shows_lost)
+      :anchor(it) => text_of(it.children, shows_lost)
       :words(words) => words
-      :lost_words(_) => ""
+      :lost_words(words) => if shows_lost { words } else { "" }
       :cut => "✂"
     })
     .join("")
@@ -26,17 +29,31 @@ fn without_unfinished(markup: Str, start: Ascii, end: Ascii) -> Str {
   if markup.cut_last(start) is (before, some(rest)) and not rest.has(end) { before } else { markup }
 }
 
+// The preview has one mark, where the export's words really stop, and shows the rest as lost.
+fn check_mark(editions: Message, limit: Limit) {
+  var shown = List<Shown>()
+  for position in 0..editions.markup.size - 2 {
+    shown += of(editions.markup[position + 1].tokens, fate_of_row(editions.html, position, limit))
+  }
+
+  export = editions.html.text
+  kept = text_in(export.first_bytes(limit))
+  mark = if limit < export.size { "✂" } else { "" }
+  expect text_of(shown, shows_lost: false) == kept + mark
+  expect text_of(shown, shows_lost: true) == kept + mark + text_in(export)[kept.size..]
+}
+
 test "at every limit, the one mark is where the export's words really stop" {
   set_time_limit(120s)
-  example = compose(samples.example())
-  for limit in 1..=example.html.byte_count() {
-    var shown = ""
-    for position in 0..example.markup.size - 2 {
-      fate = fate_of_row(example.html, position, limit)
-      shown.add(kept_text(of(example.markup[position + 1].tokens, fate)))
-    }
+  issue = each(samples.example(), samples.blank(), recipes.build(recipes.awkward()).0)
+  editions = compose(Newsletter { ..issue, merges_wrappers: each(true, false) })
+  for limit in 1..=editions.html.byte_count() + 1 { check_mark(editions, limit) }
+}
 
-    mark = if limit < example.html.byte_count() { "✂" } else { "" }
-    expect shown == text_in(example.html.text.first_bytes(limit)) + mark
+test "so it is in any newsletter" (recipe: Recipe) {
+  set_time_limit(120s)
+  editions = compose(recipes.build(recipe).0)
+  for _ in 0..8 {
+    check_mark(editions, 1 + Sim.below(editions.html.byte_count()))
   }
 }

@@ -195,7 +195,8 @@ pub fn awkward() -> Recipe {
   ]
   story = BlockRecipe.story(Snippet { gap: :unusual }, Snippet {}, body)
   buttons: List<BlockRecipe> = [
-    :button(Snippet { target: :site }), :button(Snippet { first: :closing, target: :site }),
+    :button(Snippet { target: :site }),
+    :button(Snippet { first: :closing, target: :site }),
   ]
 
   Recipe {

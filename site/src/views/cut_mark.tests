@@ -5,6 +5,7 @@ with test_tabs
 
 test "the cut is marked at the letter, in the preview and in the HTML" {
   tab = open_tab("/")
+  if each(false, true) { tab.click("Merge redundant wrappers") }
   expect tab.count(css("#cut")) == 0
 
   limit = end_of("Count the frog", copied_html(tab))
@@ -29,4 +30,6 @@ test "the plain edition is cut by its own bytes" {
   // The dot takes two bytes.
   set_limit(tab, 25)
   expect tab.texts(css(".typescript .kept")) == ["ALDER LANE GARDENS · MAR"]
+  set_limit(tab, 20)
+  expect tab.texts(css(".typescript .lost"))[0].starts_with("· MARCH")
 }
