@@ -2,6 +2,7 @@
 // character that someone types has a special meaning.
 import json { Json }
 import ./address { Address }
+import ./letters { Letter }
 import ./stretch { Edit, Stretch, drift }
 
 // The address is kept as it's typed, which may be only half of one.
@@ -112,21 +113,37 @@ pub fn Prose.tightened(self, selection: Stretch) -> Stretch? {
   Stretch { from: selection.from + first, to: selection.from + last + 1 }
 }
 
-// A part of the text over which neither the weight nor the link changes. `link` is an index.
+// A line end, or a part of a line over which neither the weight nor the link changes. `link` is an
+// index.
 pub data Run { text: Text, is_bold: Bool, link: Size? }
 
+fn Run.is_line_end(self) -> Bool { @text == "\n" }
+
 pub fn Prose.runs(self) -> List<Run> {
+  claim @spelled_by(result) == letters.typed_in(self)
+  claim every run in result { is_on_one_line(run) }
+
   var runs = List<Run>()
   for position, character in @text.char_list() {
+    invariant @spelled_by(runs) == letters.typed_in(self)[..position]
+    invariant every run in runs { is_on_one_line(run) }
+
     link = @links.find_where(it => it.over.has(position))
 
     // A link is bold as a whole or not at all, so that it stays one link with one footnote.
     is_bold = @is_bold_at(if link is some(index) { @links[index].over.from } else { position })
-    if not (runs.last() is some(last) and last.is_bold == is_bold and last.link == link) {
-      runs.push(Run { text: "", is_bold, link })
-    }
+    prove @leads_to(link) == letters.link_at(self, position)
+    goes_on = runs.last() is some(last)
+      and last.is_bold == is_bold
+      and last.link == link
+      and not (last.is_line_end() or character == '\n')
+    if not goes_on { runs.push(Run { text: "", is_bold, link }) }
 
+    spec before = runs[runs.size - 1].text
+    proof utf8_push(before.bytes, u32(character))
     runs[runs.size - 1].text.push_char(character)
+    prove letters.spelled(runs[runs.size - 1].text, @leads_to(link))
+      == letters.spelled(before, @leads_to(link)) + [letters.typed_in(self)[position]]
   }
 
   runs
@@ -134,28 +151,65 @@ pub fn Prose.runs(self) -> List<Run> {
 
 // The phrases on each line of the text. A blank line has none.
 pub fn Prose.lines(self) -> List<List<Phrase>> {
+  claim result.map(line => said_in(line))
+    == letters.lines_of(letters.typed_in(self)).map(line => letters.unless_blank(line))
+
   var lines: List<List<Phrase>> = [[]]
-  for run in @runs() {
-    address = if run.link is some(index) { @links[index].address[..] } else { "" }
-    for number, part in run.text.split('\n').list() {
-      if number > 0 { lines.push([]) }
-      if not part.is_empty() {
-        lines[lines.size - 1].push(Phrase(part, address, run.is_bold))
-      }
+  runs = @runs()
+  for index, run in runs {
+    invariant lines.map(line => said_in(line)) == letters.lines_of(@spelled_by(runs[..index]))
+
+    spec done = @spelled_by(runs[..index])
+    spec more = letters.spelled(run.text, @leads_to(run.link))
+    prove @spelled_by(runs[..index + 1]) == done + more
+    if run.is_line_end() {
+      prove more.size == 1 and more[0].code == '\n'
+      lines.push([])
+    } else {
+      proof letters.stays_on_its_line(done, more)
+      lines[lines.size - 1].push(Phrase(run.text, @address_of(run.link), run.is_bold))
     }
   }
 
-  for edit line in lines {
-    if line.all(phrase => phrase.words.is_blank()) { line.clear() }
-  }
+  for edit line in lines { clear_if_blank(edit line) }
 
   lines
+}
+
+fn Prose.address_of(self, link: Size?) -> Str {
+  if link is some(index) { @links[index].address } else { "" }
+}
+
+fn clear_if_blank(edit line: List<Phrase>) {
+  claim said_in(line) == letters.unless_blank(said_in(old line))
+
+  if line.all(phrase => phrase.words.is_blank()) { line.clear() }
 }
 
 // Mail programs disagree about control characters, so each becomes a space. If the address isn't
 // one, or there's nothing to click on, the words are left unlinked.
 pub fn Phrase.new(typed: Str, address: Str = "", is_bold: Bool = false) -> Phrase {
+  claim letters.in_words(result.words, result.link)
+    == letters.spelled(typed, Address.read(address)).map(letters.shown)
+
   words = Text.from_chars(typed.char_list().map(it => if it < ' ' { ' ' } else { it }))
   link = if words.is_blank() { none } else { Address.read(address) }
   Phrase { words, link, is_bold }
+}
+
+pub spec fn said_in(phrases: [Phrase]) -> List<Letter> {
+  phrases.flat_map(phrase => letters.in_words(phrase.words, phrase.link))
+}
+
+spec fn Prose.spelled_by(self, runs: [Run]) -> List<Letter> {
+  runs.flat_map(run => letters.spelled(run.text, @leads_to(run.link)))
+}
+
+spec fn Prose.leads_to(self, link: Size?) -> Address? {
+  index = link else return none
+  if index < @links.size { Address.read(@links[index].address) } else { none }
+}
+
+spec fn is_on_one_line(run: Run) -> Bool {
+  run.text == "\n" or every code in utf8_chars(run.text.bytes) { code != '\n' }
 }
