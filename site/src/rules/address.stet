@@ -17,6 +17,7 @@ pub type Address { pub readonly text: Text }
 // Reads an address as a person would type it, and adds "https://" or "mailto:" if it's left out.
 pub fn Address.read(typed: Str) -> Address? {
   claim if result is some(address) { stands_for(address.text, unicode.trim(typed)) }
+  claim if typed.is_empty() { result is none }
 
   text = completed(unicode.trim(typed))
   if has_gap(text) { return none }

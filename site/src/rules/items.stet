@@ -1,9 +1,11 @@
 // What a row says, line by line. Both editions are written from these items, and neither of them
 // looks inside a block.
 import ./address { Address }
-import ./blocks { Block, Unsubscribe }
-import ./prose { Phrase, Prose }
+import ./blocks { Block, Entry, Unsubscribe }
+import ./letters { Letter }
+import ./prose { Phrase, Prose, said_in }
 import ./rows { Row, Tone }
+import ./typed
 
 pub type Role =
   | label
@@ -31,6 +33,10 @@ pub spec fn said_by_item(item: Item) -> List<Wording> { item.phrases.map(wording
 
 pub spec fn said_by(items: [Item]) -> List<Wording> { items.flat_map(said_by_item) }
 
+pub spec fn letters_of(said: [Wording]) -> List<Letter> {
+  said.flat_map(wording => letters.in_words(wording.words, wording.link))
+}
+
 // One column of a row, with the items of each of its blocks.
 pub data Column { percent: Int, blocks: List<List<Item>> }
 
@@ -47,24 +53,34 @@ pub spec fn said_by_column(column: Column) -> List<Wording> {
 pub spec fn said_by_band(band: Band) -> List<Wording> { band.columns.flat_map(said_by_column) }
 
 pub fn band_of(row: Row) -> Band {
-  claim result.row == row.id
+  claim result.row == row.id and letters_of(said_by_band(result)) == typed.in_row(row)
 
   Band { row: row.id, tone: row.tone, is_centered: row.is_centered, columns: columns_of(row) }
 }
 
 pub fn columns_of(row: Row) -> List<Column> {
+  claim letters_of(result.flat_map(said_by_column)) == typed.in_row(row)
+
   match row.body {
     :single(block) => [Column { percent: 100, blocks: [block_items(block)] }]
     :unsubscribe(block) => [Column { percent: 100, blocks: [unsubscribe_items(block)] }]
-    :columns(columns) => List.filled_by(columns.stacks.size, index => Column {
-      percent: columns.split.percents[index],
-      blocks: columns.stacks[index].map(entry => block_items(entry.block)),
-    })
+    :columns(columns) => List.filled_by(
+      columns.stacks.size,
+      index => column_of(columns.stacks[index], columns.split.percents[index]),
+    )
   }
+}
+
+fn column_of(stack: [Entry], percent: Int) -> Column {
+  claim letters_of(said_by_column(result)) == typed.in_stack(stack)
+
+  Column { percent, blocks: stack.map(entry => block_items(entry.block)) }
 }
 
 // A field that's left blank gives no item.
 pub fn block_items(block: Block) -> List<Item> {
+  claim letters_of(said_by(result)) == typed.in_block(block)
+
   match block {
     :heading(heading) => {
       labeled(heading.label, if heading.is_large { :title } else { :heading }, heading.title)
@@ -79,26 +95,57 @@ pub fn block_items(block: Block) -> List<Item> {
 
 // Blanking the link's words mustn't take away the reader's way out.
 fn unsubscribe_items(block: Unsubscribe) -> List<Item> {
-  label = if Phrase(block.label).words.is_blank() { "Unsubscribe" } else { block.label }
-  lines(:small_print, block.reason) + line(:small_print, label, block.address)
+  claim letters_of(said_by(result)) == typed.in_unsubscribe(block)
+
+  worded = line(:small_print, block.label, block.address)
+  way_out = if worded.is_empty() {
+    line(:small_print, "Unsubscribe", block.address)
+  } else {
+    worded
+  }
+
+  lines(:small_print, block.reason) + way_out
 }
 
 fn labeled(label: Str, role: Role, title: Str) -> List<Item> {
+  claim letters_of(said_by(result)) == typed.in_field(label, none) + typed.in_field(title, none)
+
   above = line(:label, label)
   above + line(role, title).map(item => Item { ..item, is_tight: not above.is_empty() })
 }
 
-fn line(role: Role, typed: Str, address: Str = "") -> List<Item> {
-  phrase = Phrase(typed.trim(), address)
+fn line(role: Role, text: Str, address: Str = "") -> List<Item> {
+  spec wanted = typed.in_field(text, Address.read(address))
+  claim letters_of(said_by(result)) == wanted and result.is_empty() == (wanted.size == 0)
+
+  phrase = Phrase(text.trim(), address)
   if phrase.words.is_blank() { [] } else { [Item { role, phrases: [phrase] }] }
 }
 
 fn lines(role: Role, prose: Prose) -> List<Item> {
+  claim letters_of(said_by(result)) == typed.in_prose(prose)
+
   var items = List<Item>(), is_tight = false
-  for phrases in prose.lines() {
+  all = prose.lines()
+  for index, phrases in all {
+    invariant letters_of(said_by(items)) == all[..index].flat_map(it => said_in(it))
+
+    proof wordings_keep_letters(phrases)
     if not phrases.is_empty() { items.push(Item { role, phrases, is_tight }) }
     is_tight = not phrases.is_empty()
   }
 
+  proof flat_map_same(
+    all,
+    it => said_in(it),
+    letters.lines_of(letters.typed_in(prose)),
+    it => letters.unless_blank(it),
+  )
   items
+}
+
+proof fn wordings_keep_letters(phrases: [Phrase]) {
+  claim letters_of(phrases.map(wording_of)) == said_in(phrases)
+
+  if phrases.size > 0 { wordings_keep_letters(phrases[1..]) }
 }

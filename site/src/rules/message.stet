@@ -1,7 +1,7 @@
 // Both editions of a newsletter. The claims here are the rules that the page promises to keep.
 import ./edition { Edition, Piece, arrives }
 import ./footnotes
-import ./items { Band, band_of }
+import ./items { Band, band_of, letters_of }
 import ./layout
 import ./newsletter { Limit, Newsletter }
 import ./plain { Section }
@@ -9,6 +9,7 @@ import ./reading
 import ./styles { Look }
 import ./tables
 import ./tokens { Token }
+import ./typed
 
 // The tokens of one row, or of one end of the frame.
 pub data Markup { row: Int? = none, tokens: List<Token> }
@@ -46,6 +47,13 @@ spec fn is_written_from(piece: Piece, markup: Markup) -> Bool {
 
 pub fn compose(newsletter: Newsletter) -> Message {
   claim result.sections.map(section => section.row) == newsletter.rows.all.map(row => row.id)
+
+  // In both editions, each row has just the letters that were typed in it, each with its own link.
+  claim every index, row in newsletter.rows.all {
+    letters_of(tokens.said(result.markup[index + 1].tokens)) == typed.in_row(row)
+      and letters_of(plain.said(result.sections[index].parts)) == typed.in_row(row)
+  }
+
   claim every row in newsletter.rows.all {
     row.is_unsubscribe() == (row.id == result.unsubscribe_row)
   }
@@ -58,6 +66,10 @@ pub fn compose(newsletter: Newsletter) -> Message {
     // The editions agree on every row so far.
     invariant every index, section in sections {
       section.row == newsletter.rows.all[index].id and agree(markup[index + 1], section)
+    }
+
+    invariant every index, section in sections {
+      letters_of(plain.said(section.parts)) == typed.in_row(newsletter.rows.all[index])
     }
 
     band = band_of(row)

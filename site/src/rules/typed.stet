@@ -1,0 +1,51 @@
+// What each row should say, worked out from its fields alone. The claim on `compose` holds both
+// editions to this, so it mustn't call the code that writes them. None of it is built into the
+// page.
+import ./address { Address }
+import ./blocks { Block, Entry, Unsubscribe }
+import ./letters { Letter, lines_of, shown, spelled, unless_blank }
+import ./prose { Prose }
+import ./rows { Row }
+
+// Columns are read one after another, from the left.
+pub spec fn in_row(row: Row) -> List<Letter> {
+  match row.body {
+    :single(block) => in_block(block)
+    :columns(columns) => columns.stacks.flat_map(stack => in_stack(stack))
+    :unsubscribe(block) => in_unsubscribe(block)
+  }
+}
+
+pub spec fn in_stack(stack: [Entry]) -> List<Letter> {
+  stack.flat_map(entry => in_block(entry.block))
+}
+
+pub spec fn in_block(block: Block) -> List<Letter> {
+  match block {
+    :heading(heading) => in_field(heading.label, none) + in_field(heading.title, none)
+    :story(story) =>
+      in_field(story.label, none) + in_field(story.title, none) + in_prose(story.body)
+    :list(prose) => in_prose(prose)
+    :quote(quote) => in_lines(spelled(quote.words, none)) + in_field(quote.speaker, none)
+    :button(button) => in_field(button.label, Address.read(button.address))
+    :divider => []
+  }
+}
+
+pub spec fn in_unsubscribe(block: Unsubscribe) -> List<Letter> {
+  link = Address.read(block.address)
+  label = in_field(block.label, link)
+  in_prose(block.reason) + if label.size == 0 { in_field("Unsubscribe", link) } else { label }
+}
+
+// A field of one line loses the spaces at its ends.
+pub spec fn in_field(text: Str, link: Address?) -> List<Letter> {
+  unless_blank(spelled(text.trim(), link).map(shown))
+}
+
+pub spec fn in_prose(prose: Prose) -> List<Letter> { in_lines(letters.typed_in(prose)) }
+
+// A longer text loses only its line ends and its blank lines.
+spec fn in_lines(text: [Letter]) -> List<Letter> {
+  lines_of(text).flat_map(line => unless_blank(line))
+}
