@@ -45,6 +45,23 @@ spec fn is_written_from(piece: Piece, markup: Markup) -> Bool {
     and reading.read(piece.text.bytes, :text) == markup.tokens.flat_map(reading.meaning)
 }
 
+// That also holds of the export as a whole, so no row can change how a later one is read.
+pub proof fn whole_export_reads_back(message: Message) {
+  spec all = message.markup.flat_map(markup => markup.tokens)
+  claim reading.read(message.html.text.bytes, :text) == all.flat_map(reading.meaning)
+
+  pieces_join_up(message, message.markup.size)
+  reading.reads_back(all)
+}
+
+proof fn pieces_join_up(message: Message, count: Size) {
+  require count <= message.markup.size
+  claim edition.joined(message.html.pieces[..count])
+    == tokens.written(message.markup[..count].flat_map(markup => markup.tokens))
+
+  if count > 0 { pieces_join_up(message, count - 1) }
+}
+
 pub fn compose(newsletter: Newsletter) -> Message {
   claim result.sections.map(section => section.row) == newsletter.rows.all.map(row => row.id)
 
