@@ -1,4 +1,5 @@
 // The things that a newsletter is made of, as they were typed.
+import json { Json }
 import ./prose { Prose }
 
 // A label is a small line above a title, such as a date.
@@ -26,8 +27,37 @@ pub table Split | label: Str   | percents: List<Int> {
   thirds        | "Three"      | [33, 34, 33]
 }
 
-pub data Columns { split: Split, stacks: List<List<Entry>> }
+pub type Columns { pub readonly split: Split, pub readonly stacks: List<List<Entry>> }
   where stacks.size == split.percents.size
+  // If two blocks shared an id, typing in one would overwrite the other.
+  // allow(slow-guard): A row has a few blocks.
+  claim every stack in @stacks {
+    every i, a in stack {
+      every j, b in stack { i == j or a.id != b.id }
+    }
+  }
+  // allow(slow-guard): A row has a few blocks.
+  claim every i, a in @stacks {
+    every j, b in @stacks { i == j or share_no_id(a, b) }
+  }
+
+pub Columns is Json
+
+spec fn share_no_id(left: [Entry], right: [Entry]) -> Bool {
+  every a in left {
+    every b in right { a.id != b.id }
+  }
+}
+
+// Any column that isn't given starts empty.
+pub fn Columns.new(split: Split, stacks: [List<Block>]) -> Columns {
+  var all = Columns { split, stacks: split.percents.map(_ => []) }
+  for column, stack in stacks {
+    for block in stack { _ = all.add(column, block) }
+  }
+
+  all
+}
 
 // If there's no longer a third column, its blocks go to the foot of the second.
 pub fn Columns.with_split(self, split: Split) -> Columns {
@@ -45,6 +75,10 @@ pub fn Columns.with_split(self, split: Split) -> Columns {
 
 pub fn Columns.add(edit self, column: Size, block: Block) -> Int {
   id = (@stacks.flat_map(stack => stack.map(entry => entry.id)).max() else 0) + 1
+  prove every stack in @stacks {
+    every entry in stack { entry.id < id }
+  }
+
   @stacks[column].push(Entry { id, block })
   id
 }
@@ -55,6 +89,10 @@ pub fn Columns.replace(edit self, id: Int, block: Block) {
 }
 
 pub fn Columns.remove(edit self, id: Int) {
+  claim every stack in @stacks {
+    every entry in stack { entry.id != id }
+  }
+
   @stacks = @stacks.map(stack => stack.filter(entry => entry.id != id))
 }
 

@@ -13,3 +13,33 @@ test "blocks are added to columns, changed and removed" {
   expect columns.stacks[0] == [Entry { id: 4, block: :quote(Quote {}) }]
   expect columns.stacks[1] == [Entry { id: 3, block: :divider }]
 }
+
+type Few = Size where it <= 5
+
+type Step =
+  | add(column: Few)
+  | remove(id: Few)
+  | move(id: Few, column: Few, index: Few)
+  | split(Split)
+
+test "no run of changes loses a block or doubles one" (steps: List<Step>) {
+  var columns = Columns { split: :halves, stacks: [[], []] }, expected = List<Int>()
+  for step in steps {
+    count = columns.stacks.size
+    match step {
+      :add(column) => expected.push(columns.add(column % count, :divider))
+      :remove(id) => {
+        columns.remove(id)
+        expected.retain(other => other != id)
+      }
+      :move(id, column, index) => {
+        columns.move(id, column % count, index)
+        stack = ids(columns)[column % count]
+        if expected.has(id) { expect stack[min(index, stack.size - 1)] == id }
+      }
+      :split(split) => columns = columns.with_split(split)
+    }
+
+    expect ids(columns).flat_map(stack => stack).sorted() == expected.sorted()
+  }
+}

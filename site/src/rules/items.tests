@@ -1,4 +1,4 @@
-import ./blocks { Button, Columns, Entry, Heading, Story }
+import ./blocks { Block, Button, Columns, Heading, Story }
 
 fn outline(row: Row) -> List<Text> {
   items = band_of(row).columns.flat_map(column => column.items())
@@ -20,12 +20,9 @@ test "a story has a label, a title and paragraphs, whose lines stay together" {
 }
 
 test "each column is read to its foot before the next" {
-  left: List<Entry> = [
-    Entry { id: 3, block: :heading(Heading { title: "A" }) },
-    Entry { id: 1, block: :button(Button { label: "B" }) },
-  ]
-  right: List<Entry> = [Entry { id: 2, block: :list(Prose("C")) }]
-  row = Row { body: :columns(Columns { split: :halves, stacks: [left, right] }) }
+  left: List<Block> = [:heading(Heading { title: "A" }), :button(Button { label: "B" })]
+  right: List<Block> = [:list(Prose("C"))]
+  row = Row { body: :columns(Columns(:halves, [left, right])) }
   expect outline(row) == ["heading: A", "button: B", "bullet: C"]
 }
 

@@ -26,7 +26,7 @@ pub fn blank_block(kind: Kind) -> Block {
   }
 }
 
-pub fn blank_columns() -> Body { :columns(Columns { split: :halves, stacks: [[], []] }) }
+pub fn blank_columns() -> Body { :columns(Columns(:halves, [])) }
 
 pub fn kind_of(block: Block) -> Kind {
   match block {

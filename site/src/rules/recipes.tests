@@ -89,12 +89,7 @@ fn Typist.row(edit self, recipe: RowRecipe) -> Row {
 }
 
 fn Typist.columns(edit self, split: Split, stacks: [List<BlockRecipe>]) -> Body {
-  var columns = Columns { split, stacks: stacks.map(_ => []) }
-  for column, stack in stacks {
-    for block in stack { _ = columns.add(column, @block(block)) }
-  }
-
-  :columns(columns)
+  :columns(Columns(split, stacks.map(stack => stack.map(block => @block(block)))))
 }
 
 fn Typist.block(edit self, recipe: BlockRecipe) -> Block {

@@ -1,5 +1,5 @@
 // The newsletters to start from.
-import ./blocks { Block, Button, Columns, Heading, Quote, Split, Story, Unsubscribe }
+import ./blocks { Block, Button, Columns, Heading, Quote, Story, Unsubscribe }
 import ./newsletter { Newsletter }
 import ./prose { Prose }
 import ./rows { Row, Rows }
@@ -56,7 +56,7 @@ fn lead_story() -> Block {
 }
 
 fn diary() -> Columns {
-  columns(:thirds, [
+  Columns(:thirds, [
     [story("MARCH 6", "Work party", "We’re mending the fence. Gloves & tea provided.")],
     [story("MARCH 13", "Seed swap", "From ten until the flapjacks run out.")],
     [story("MARCH 27", "Pond day", "Count the frogspawn. Children welcome.")],
@@ -64,7 +64,7 @@ fn diary() -> Columns {
 }
 
 fn jobs() -> Columns {
-  columns(:halves, [
+  Columns(:halves, [
     [
       story("", "To do this month", ""),
       :list(
@@ -82,15 +82,6 @@ fn jobs() -> Columns {
 
 fn story(label: Str, title: Str, text: Str) -> Block {
   :story(Story { label, title, body: Prose(text) })
-}
-
-fn columns(split: Split, stacks: [List<Block>]) -> Columns {
-  var all = Columns { split, stacks: stacks.map(_ => []) }
-  for column, stack in stacks {
-    for block in stack { _ = all.add(column, block) }
-  }
-
-  all
 }
 
 fn stretch_of(words: Str, text: Str) -> Stretch {

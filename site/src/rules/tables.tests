@@ -1,5 +1,5 @@
 import html
-import ./blocks { Button, Columns, Entry, Heading }
+import ./blocks { Block, Button, Columns, Heading }
 import ./prose { Prose }
 import ./rows { Row }
 
@@ -28,18 +28,15 @@ test "a heading on a solid row is one cell, styled inline" {
 }
 
 test "a column's blocks are the rows of a table, and a button is a table in one of those" {
-  left: List<Entry> = [
-    Entry { id: 1, block: :list(Prose("Hoe\nSow")) },
-    Entry { id: 2, block: :button(Button { label: "Go", address: "a.org" }) },
-  ]
-  markup = markup_of(Row { body: :columns(Columns { split: :wide_left, stacks: [left, []] }) })
+  left: List<Block> = [:list(Prose("Hoe\nSow")), :button(Button { label: "Go", address: "a.org" })]
+  markup = markup_of(Row { body: :columns(Columns(:wide_left, [left, []])) })
   expect tag_names(markup) == "tr td div table tr td ul li li tr td table tr td a div"
   expect markup.contains(`<!--[if mso]><td width="36%" valign="top"><![endif]-->`)
 }
 
 test "a centered row says so again in each nested cell" {
-  left: List<Entry> = [Entry { id: 1, block: :heading(Heading { title: "Hi" }) }]
-  columns = Columns { split: :halves, stacks: [left, []] }
+  left: List<Block> = [:heading(Heading { title: "Hi" })]
+  columns = Columns(:halves, [left, []])
   expect markup_of(Row { body: :columns(columns), is_centered: true })
     .contains(`<td style="padding:10px 14px;text-align:center"><h2`)
 }

@@ -42,7 +42,11 @@ test "a file that isn't a draft changes nothing" {
   tab = open_tab("/")
   with_a_column_too_many = json.encode(samples.example()).replace("thirds", "halves")
   with_a_link_past_its_text = json.encode(samples.example()).replace("seed for next time.", "")
-  open_file(tab, each("", "<html>", with_a_column_too_many, with_a_link_past_its_text))
+  with_a_shared_id = json.encode(samples.example()).replace(`"id":2,"block"`, `"id":1,"block"`)
+  open_file(
+    tab,
+    each("", "<html>", with_a_column_too_many, with_a_link_past_its_text, with_a_shared_id),
+  )
   expect tab.is_visible("march.json isn’t a Pennypost draft.")
   tab.click("Cancel")
   expect tab.is_disabled("Undo")
