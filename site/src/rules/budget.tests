@@ -1,3 +1,5 @@
+import sim
+import ./recipes { Recipe }
 import ./samples
 
 test "the saving is the difference between the two exports" {
@@ -13,13 +15,32 @@ test "the saving is the difference between the two exports" {
   expect saving_from_merging(nested, large.size) == expected
 }
 
-test "the safe place is the lowest one that works" {
-  issue = Newsletter { ..samples.example(), limit: each(1..28) * 240 }
-  safe = [0, 1, 2, 3, 4, 5].filter(position => {
+// Tries every place above the unsubscribe row.
+fn safe_places(issue: Newsletter) -> List<Size> {
+  var places = List<Size>()
+  for position in 0..issue.rows.unsubscribe_position() {
     var moved = copy issue
     moved.rows.move(issue.rows.unsubscribe_id(), position)
-    not compose(moved).loses_unsubscribe(issue.limit)
-  })
+    if not compose(moved).loses_unsubscribe(issue.limit) { places.push(position) }
+  }
 
-  expect safe_place_for_unsubscribe(issue) == safe.last()
+  places
+}
+
+test "the safe place is the lowest one that works" {
+  issue = Newsletter { ..samples.example(), limit: each(1..28) * 240 }
+  expect safe_place_for_unsubscribe(issue) == safe_places(issue).last()
+}
+
+test "so it is in any newsletter, with a limit within a byte of the row's end" (recipe: Recipe) {
+  set_time_limit(120s)
+  drawn = recipes.build(recipe).0
+  position = Sim.below(drawn.rows.unsubscribe_position() + 1)
+
+  var moved = copy drawn
+  moved.rows.move(drawn.rows.unsubscribe_id(), position)
+  end = compose(moved).html.start_of(position + 2)
+
+  issue = Newsletter { ..drawn, limit: end - 1 + Sim.below(3) }
+  expect safe_place_for_unsubscribe(issue) == safe_places(issue).last()
 }

@@ -34,7 +34,7 @@ fn for_block(block: Block) -> Reminder? {
   match block {
     :story(story) => for_prose(story.body)
     :list(lines) => for_prose(lines)
-    :button(button) if button.label.is_blank() => :wordless_button
+    :button(_) if items.block_items(block).is_empty() => :wordless_button
     :button(button) if Address.read(button.address) is none => :unlinked
     :button(_) | :heading(_) | :quote(_) | :divider => none
   }

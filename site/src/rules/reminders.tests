@@ -1,0 +1,39 @@
+import ./blocks { Button, Columns, Story, Unsubscribe }
+import ./rows { Body }
+import ./stretch { Stretch }
+
+fn linked_to(address: Str) -> Prose {
+  var text = Prose("Our map")
+  link = text.add_link(Stretch { from: 4, to: 7 })
+  text.set_address(link, address)
+  text
+}
+
+// Every place where a text with links can stand.
+fn holding(text: Prose) -> List<Row> {
+  bodies: List<Body> = [
+    :single(:story(Story { body: text })),
+    :single(:list(text)),
+    :columns(Columns(:thirds, [[:divider], [], [:divider, :list(text)]])),
+    :unsubscribe(Unsubscribe { reason: text, address: "a.org" }),
+  ]
+
+  bodies.map(body => Row { body })
+}
+
+test "a link that won't be exported gets a note, wherever it is" {
+  for row in holding(linked_to(each("", "javascript:go()"))) { expect for_row(row) == :unlinked }
+  for row in holding(linked_to("a.org")) { expect for_row(row) is none }
+}
+
+test "a typed number in brackets gets a note, wherever it is" {
+  for row in holding(Prose("See [2].")) { expect for_row(row) == :false_footnote }
+}
+
+test "a button that's left out for want of words gets a note" {
+  button = Button { label: each("", " ", "\u{1}"), address: "a.org" }
+  expect items.block_items(:button(button)) == []
+
+  row = Row { body: :columns(Columns(:halves, [[:divider, :button(button)]])) }
+  expect for_row(row) == :wordless_button
+}
