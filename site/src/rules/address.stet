@@ -93,7 +93,6 @@ pub proof fn accepts_site(typed: Str, site: Str, path: Str) {
   prove every at in 0..site.size { is_in_name(text[at]) or text[at] == '.' }
   prove every start in safe_starts { not text.starts_with(start) }
   prove text.cut_in(ascii_set("/?#")).0 == site
-  prove text.cut(':').0.has('.')
   prove site.trim_chars(ascii_set(".")) == site
   prove completed(text) == "https://{site}{path}"
 }

@@ -45,7 +45,7 @@ spec fn is_written_from(piece: Piece, markup: Markup) -> Bool {
     and reading.read(piece.text.bytes, :text) == markup.tokens.flat_map(reading.meaning)
 }
 
-// That also holds of the export as a whole, so no row can change how a later one is read.
+// The export also reads back as a whole, so no row can change how a later one is read.
 pub proof fn whole_export_reads_back(message: Message) {
   spec all = message.markup.flat_map(markup => markup.tokens)
   claim reading.read(message.html.text.bytes, :text) == all.flat_map(reading.meaning)
@@ -85,6 +85,7 @@ pub fn compose(newsletter: Newsletter) -> Message {
       section.row == newsletter.rows.all[index].id and agree(markup[index + 1], section)
     }
 
+    // And those rows say what was typed in them.
     invariant every index, section in sections {
       letters_of(plain.said(section.parts)) == typed.in_row(newsletter.rows.all[index])
     }

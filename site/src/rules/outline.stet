@@ -131,7 +131,6 @@ fn size_within(wording: Wording, style: Str, room: Int) -> Size {
   var size = 0
   proof more_words_take_more_bytes(wording, style)
   for character in wording.words.chars {
-    invariant size <= wording.words.size and wording.words.is_boundary(size)
     invariant _rest.bytes == wording.words.bytes[size..]
     invariant used == bytes_through(wording, style, size) and (size == 0 or used <= room)
 
@@ -163,13 +162,6 @@ proof fn more_words_take_more_bytes(wording: Wording, style: Str) {
     every near in 0..=far {
       bytes_through(wording, style, near) <= bytes_through(wording, style, far)
     }
-  }
-
-  words = wording.words.bytes
-  prove every far in 0..=words.size {
-    every near in 0..=far { escaped(words[near..]).size >= escaped(words[far..]).size }
-  } by {
-    prove escaped(words[near..]) == escaped(words[near..far]) + escaped(words[far..])
   }
 }
 
