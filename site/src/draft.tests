@@ -74,3 +74,13 @@ test "undoing from inside a story brings back its link with its words" {
   tab.press("ctrl+z")
   expect copied_html(tab) == before
 }
+
+test "so does undoing from the story's title" {
+  tab = open_tab("/")
+  before = copied_html(tab)
+  helpers.open_row(tab, "The seed swap is back")
+  tab.press_in("Text", "ctrl+a")
+  tab.press("backspace")
+  tab.press_in("Title", "ctrl+z")
+  expect copied_html(tab) == before
+}
