@@ -1,4 +1,4 @@
-import test_tabs { open_tab, wait }
+import test_tabs { css, open_tab, wait }
 import ./helpers { copied_html, row_titles, set_limit }
 
 with test_tabs
@@ -83,4 +83,24 @@ test "so does undoing from the story's title" {
   tab.press("backspace")
   tab.press_in("Title", "ctrl+z")
   expect copied_html(tab) == before
+}
+
+test "wherever the focus is, undo and redo step through whole drafts" {
+  tab = open_tab("/")
+  helpers.open_row(tab, "The seed swap is back")
+
+  // Only Chromium has an undo history of its own, and asking about layout moves the test there.
+  expect tab.bounding_box("Text").width > 0.0
+  marked = css(".sheet .anchor, .sheet b")
+  before = tab.texts(marked)
+  tab.press_in("Text", "ctrl+a")
+  tab.press("backspace")
+
+  tab.focus(each("Text", "Title", "Small line above", "Limit in bytes", "Center", "Copy HTML"))
+  for redo in ["ctrl+shift+z", "ctrl+y"] {
+    tab.press("ctrl+z")
+    expect tab.texts(marked) == before
+    tab.press(redo)
+    expect tab.value("Text") == "" and tab.is_disabled("Redo")
+  }
 }
