@@ -2,7 +2,7 @@
 import site
 import viewport
 import extra/panes { Pane, Panes }
-import widgets/shortcuts { Command }
+import widgets/shortcuts
 import widgets/tabs
 import widgets/toasts
 import widgets/tooltips
@@ -21,24 +21,19 @@ const side_by_side = [
   Pane { label: "Preview", least: 480 },
 ]
 
-type Shortcut = undo | redo
-
-const commands = [
-  Command { id: Shortcut.undo, label: "Undo", keys: "mod+z" },
-  Command { id: Shortcut.redo, label: "Redo", keys: "mod+shift+z" },
-]
-
-view Page() {
-  var listener = shortcuts.Listener()
-
-  fn press(key: KeyEvent) {
-    match @listener.press(key, commands) {
-      some(:undo) => draft.undo_step()
-      some(:redo) => draft.redo_step()
-      none => {}
-    }
+// These work in fields too. The browser has one history for all of those, which would bring a
+// story's words back without their links.
+fn press(key: KeyEvent) {
+  match shortcuts.keys_of(key) else "" {
+    "mod+z" => draft.undo_step()
+    "mod+shift+z" | "mod+y" => draft.redo_step()
+    else => return
   }
 
+  key.prevent_default()
+}
+
+view Page() {
   <div class="app" on.keydown={press(event)} on.pointerdown={draft.end_burst()}>
     <TopBar/>
     if draft.is_unreadable {

@@ -88,9 +88,6 @@ test "so does undoing from the story's title" {
 test "wherever the focus is, undo and redo step through whole drafts" {
   tab = open_tab("/")
   helpers.open_row(tab, "The seed swap is back")
-
-  // Only Chromium has an undo history of its own, and asking about layout moves the test there.
-  expect tab.bounding_box("Text").width > 0.0
   marked = css(".sheet .anchor, .sheet b")
   before = tab.texts(marked)
   tab.press_in("Text", "ctrl+a")
@@ -103,4 +100,29 @@ test "wherever the focus is, undo and redo step through whole drafts" {
     tab.press(redo)
     expect tab.value("Text") == "" and tab.is_disabled("Redo")
   }
+}
+
+test "a half-typed limit is undone first, and the browser's next undo is the draft's" {
+  tab = open_tab("/")
+  before = copied_html(tab)
+  helpers.open_row(tab, "The seed swap is back")
+  tab.press_in("Text", "ctrl+a")
+  tab.press("backspace")
+  tab.press_in("Limit in bytes", "5")
+
+  tab.press("ctrl+z")
+  expect tab.value("Limit in bytes") == "8000" and tab.value("Text") == ""
+  tab.press("ctrl+z")
+  expect copied_html(tab) == before
+}
+
+test "a field that has the focus shows what's undone" {
+  tab = open_tab("/")
+  helpers.open_row(tab, "The seed swap is back")
+  field = each("Title", "Limit in bytes")
+  before = tab.value(field)
+  tab.type(field, "500")
+  tab.press("enter")
+  tab.press("ctrl+z")
+  expect tab.value(field) == before and tab.is_disabled("Undo")
 }

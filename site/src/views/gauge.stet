@@ -26,12 +26,7 @@ pub view Gauge() {
       <label class="limit">
         "Limit"
         <span class="input">
-          <input
-            aria-label="Limit in bytes"
-            inputmode="numeric"
-            value={@limit}
-            on.change={set_limit(value)}
-          />
+          <LimitField/>
           <span>"bytes"</span>
         </span>
       </label>
@@ -47,6 +42,24 @@ pub view Gauge() {
       </span>
     </div>
   </section>
+}
+
+// A limit isn't in the draft until it's entered, so until then the field keeps Ctrl+Z to itself.
+view LimitField() {
+  var is_half_typed = false
+
+  <input
+    aria-label="Limit in bytes"
+    inputmode="numeric"
+    value={@limit}
+    on.beforeinput={@is_half_typed = true}
+    on.keydown={if @is_half_typed { event.stop_propagation() }}
+    on.blur={@is_half_typed = false}
+    on.change={
+      @is_half_typed = false
+      set_limit(value)
+    }
+  />
 }
 
 view Ruler() {

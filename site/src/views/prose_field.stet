@@ -55,14 +55,11 @@ pub view ProseField(label: Str, content: Prose, on.change: Prose, is_main: Bool 
     Window.focus("prose-{@id}")
   }
 
-  // The browser's own undo would bring words back without their links.
   fn press(key: KeyEvent) {
     if key.alt or not (key.ctrl or key.meta) { return }
     match key.key.lower_ascii() {
       "b" => toggle_bold()
       "k" => add_link()
-      "z" if key.shift => draft.redo_step()
-      "z" => draft.undo_step()
       else => return
     }
 
