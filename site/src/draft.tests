@@ -126,3 +126,12 @@ test "a field that has the focus shows what's undone" {
   tab.press("ctrl+z")
   expect tab.value(field) == before and tab.is_disabled("Undo")
 }
+
+test "a story that's typed over by a slip comes back" {
+  tab = open_tab("/")
+  tab.click("Add story")
+  tab.type("Text", "Ask ")
+  for key in ["ctrl+a", "n", "n", "ctrl+z"] { tab.press(key) }
+
+  expect tab.value("Text") == "Ask "
+}
