@@ -135,3 +135,27 @@ test "a story that's typed over by a slip comes back" {
 
   expect tab.value("Text") == "Ask "
 }
+
+test "whichever keys destroy what was just typed, one Undo brings it back" {
+  tab = open_tab("/")
+  helpers.open_row(tab, "Work party")
+  tab.click("Pond day")
+  field = each("Small line above", "Text")
+  tab.type(field, "Newt night")
+
+  (target, keys) = each(
+    (field, "ctrl+a x y"),
+    (field, "shift+left x"),
+    (field, "ctrl+a delete"),
+    (field, "backspace backspace"),
+    (field, "ctrl+backspace"),
+    (field, "ctrl+a ctrl+x"),
+    ("Delete Pond day", "enter"),
+  )
+  if target != field { tab.focus(target) }
+  for key in keys.words() { tab.press(key) }
+
+  expect not tab.has_text(css(".sheet"), "Newt night")
+  tab.click("Undo")
+  expect tab.has_text(css(".sheet"), "Newt night")
+}
