@@ -34,7 +34,12 @@ fn press(key: KeyEvent) {
 }
 
 view Page() {
-  <div class="app" on.keydown={press(event)} on.pointerdown={draft.end_burst()}>
+  <div
+    class="app"
+    on.keydown={press(event)}
+    on.pointerdown={draft.end_burst()}
+    on.focusin={draft.end_burst()}
+  >
     <TopBar/>
     if draft.is_unreadable {
       <p class="alert warning" role="alert">

@@ -31,6 +31,7 @@ pub var side = Side.write
 var history = History<Newsletter>.new(max_steps: 200)
 var latest_burst: Burst? = none
 var changed_at = Clock.monotonic()
+var was_deleting = false
 pub live can_undo = @history.can_undo()
 pub live can_redo = @history.can_redo()
 
@@ -49,6 +50,22 @@ pub fn change(make_change: fn(edit Newsletter), burst: Burst? = none) {
 }
 
 pub fn end_burst() { @latest_burst = none }
+
+// Hears each edit that's about to be made in one of a row's fields.
+pub fn before_typing(coming: TextEvent) {
+  // The browser's menus have an Undo and a Redo too, which know nothing of links.
+  if coming.input_type is "historyUndo" | "historyRedo" {
+    coming.prevent_default()
+    if coming.input_type == "historyUndo" { undo_step() } else { redo_step() }
+    return
+  }
+
+  // Words that were typed and removed in one step could never be brought back.
+  is_deleting = coming.input_type.starts_with("delete")
+  has_selection = coming.selection is some((from, to)) and from < to
+  if has_selection or (is_deleting and not @was_deleting) { end_burst() }
+  @was_deleting = is_deleting
+}
 
 pub fn undo_step() { travel(it => @history.undo(edit it)) }
 

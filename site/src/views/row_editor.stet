@@ -8,7 +8,7 @@ import ./columns_editor { ColumnsEditor }
 pub view RowEditor(row: Row) {
   fn set_body(body: Body) { draft.replace_row(Row { ..row, body }) }
 
-  <div class="fields row-editor" on.beforeinput={before_edit(event)}>
+  <div class="fields row-editor" on.beforeinput={draft.before_typing(event)}>
     match row.body {
       :single(block) => <BlockFields block={block} on.change={set_body(:single(value))}/>
       :columns(columns) => <ColumnsEditor columns={columns} on.change={set_body(:columns(value))}/>
@@ -19,17 +19,6 @@ pub view RowEditor(row: Row) {
     }
     <RowTools row={row}/>
   </div>
-}
-
-// The browser's menus have an Undo and a Redo too, which know nothing of links.
-fn before_edit(coming: TextEvent) {
-  match coming.input_type {
-    "historyUndo" => draft.undo_step()
-    "historyRedo" => draft.redo_step()
-    else => return
-  }
-
-  coming.prevent_default()
 }
 
 view RowTools(row: Row) {
