@@ -15,12 +15,13 @@ fn type_keys(tab: BrowserTab, words: Str) {
   }
 }
 
-// A new story says "a map b", with a link on "map".
+// A new story says "a map b", and "map" is a bold link.
 fn with_a_link() -> BrowserTab {
   tab = open_tab("/")
   tab.click("Add story")
   tab.type("Text", "a map b")
   select(tab, 2, 5)
+  tab.press("ctrl+b")
   tab.press("ctrl+k")
   tab.type("Link on “map”", "a.org")
   tab
@@ -31,4 +32,26 @@ test "new words that are typed over a link's are all linked" {
   select(tab, 2, 5)
   type_keys(tab, "site plan")
   expect plain_text(tab).contains("a site plan [4] b")
+}
+
+test "words that replace a selection join a link wholly or not at all, typed or pasted" {
+  set_time_limit(120s)
+  tab = with_a_link()
+  is_pasted = each(true, false)
+
+  for (from, to) in [
+    (2, 5), (3, 5), (2, 4), (3, 4), (0, 4), (3, 7), (2, 7), (0, 7), (2, 2), (5, 5),
+  ] {
+    // They start as the old ones did, so the two texts alone don't show what was replaced.
+    words = "{"a map b"[from..to]}x y"
+    select(tab, from, to)
+    if is_pasted { tab.paste("Text", words) } else { type_keys(tab, words) }
+
+    is_within = 2 <= from < to <= 5
+    (head, tail) = ("a map b"[2..from.clamp(2, 5)], "a map b"[to.clamp(2, 5)..5])
+    linked = if is_within { "{head}{words}{tail}" } else { "{head}{tail}" }
+    expect tab.texts(css(".sheet .open .anchor")).join("|") == linked
+    expect tab.texts(css(".sheet .open b")).join("|") == linked
+    tab.press("ctrl+z")
+  }
 }
