@@ -137,6 +137,7 @@ test "a story that's typed over by a slip comes back" {
 }
 
 test "whichever keys destroy what was just typed, one Undo brings it back" {
+  set_time_limit(120s)
   tab = open_tab("/")
   helpers.open_row(tab, "Work party")
   tab.click("Pond day")

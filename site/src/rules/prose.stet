@@ -30,12 +30,17 @@ pub fn Prose.new(text: Str = "") -> Prose { Prose { text } }
 pub data Phrase { words: Text, link: Address? = none, is_bold: Bool = false }
 
 // Takes a field's new text, and keeps the bold and the links on the words that they were on.
-pub fn Prose.retype(edit self, text: Str, caret: Size) {
+pub fn Prose.retype(edit self, text: Str, typed: Stretch) {
+  require typed.to <= text.char_count()
   claim @text == text
+
+  // No link or bold is left on just some of what was typed.
+  claim every link in @links { not link.over.splits(typed) }
+  claim every part in @bold { not part.splits(typed) }
 
   // Words that the typing didn't touch keep their link and their bold.
   claim every was in old @links {
-    if drift(was.over, (old @text).char_list(), text.char_list(), caret) is some(shift) {
+    if drift(was.over, (old @text).char_list(), text.char_list(), typed) is some(shift) {
       any link in @links {
         link.over.is_moved(was.over, shift) and link.address == was.address
       }
@@ -43,12 +48,12 @@ pub fn Prose.retype(edit self, text: Str, caret: Size) {
   }
 
   claim every was in old @bold {
-    if drift(was, (old @text).char_list(), text.char_list(), caret) is some(shift) {
+    if drift(was, (old @text).char_list(), text.char_list(), typed) is some(shift) {
       any part in @bold { part.is_moved(was, shift) }
     }
   }
 
-  change = Edit.between(@text.char_list(), text.char_list(), caret)
+  change = Edit.between(@text.char_list(), text.char_list(), typed)
   @bold = @bold.filter_map(part => part.after(change))
   @links = @links.filter_map(link => some(Link { ..link, over: try link.over.after(change) }))
   @text = text

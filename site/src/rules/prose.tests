@@ -7,7 +7,8 @@ fn invitation() -> Prose {
 // `typed` has a bar where the caret ends up.
 fn linked_after(typed: Str) -> List<Text> {
   var prose = invitation()
-  prose.retype(typed.replace("|", ""), typed.cut('|').0.char_count())
+  caret = typed.cut('|').0.char_count()
+  prose.retype(typed.replace("|", ""), Stretch { from: caret, to: caret })
   prose.links.map(link => copy prose.words_in(link.over))
 }
 
@@ -35,8 +36,13 @@ test "a link takes in edits to its own words, and goes when they do" {
   expect linked_after("Something else altogether|") == []
 }
 
-test "an edit accounts for every character" (before: List<Char>, after: List<Char>, caret: u8) {
-  change = Edit.between(before, after, caret)
+test "an edit accounts for every character" (
+  before: List<Char>,
+  after: List<Char>,
+  start: u8,
+  caret: u8,
+) {
+  change = Edit.between(before, after, Stretch { from: start, to: caret })
   (from, to) = (change.removed.from, change.removed.to)
   expect before[..from] + after[from..from + change.added_count] + before[to..] == after
 }

@@ -131,7 +131,7 @@ fn Typist.prose(edit self, snippets: [Snippet]) -> Prose {
     added = Stretch { from, to: from + text_of(snippet).char_count() }
     if added.is_empty() { continue }
 
-    prose.retype(prose.text + text_of(snippet), added.to)
+    prose.retype(prose.text + text_of(snippet), added)
     if snippet.is_bold { prose.toggle_bold(added) }
     (address, leads_to) = @address(snippet)
     if snippet.target is not none {

@@ -21,27 +21,38 @@ pub fn Stretch.without(self, hole: Stretch) -> List<Stretch> {
 // One edit of a text, which replaced the characters in `removed` with some others.
 pub data Edit { removed: Stretch, added_count: Size }
 
-// Works out the edit from its result. Typing an "h" just before or just after another gives the
-// same text, so the caret, which ends up after whatever was added, settles which it was.
-pub fn Edit.between(before: [Char], after: [Char], caret: Size) -> Edit {
+// Where the words that were typed over this selection are, now that the text is longer by `growth`.
+// If the caret shows that something else was edited, as by the Delete key, only the caret is known.
+pub fn Stretch.typed_over(self, growth: Int, caret: Size) -> Stretch {
+  Stretch { from: if @to + growth == caret { min(@from, caret) } else { caret }, to: caret }
+}
+
+// Works out the edit from its result. Different edits can give the same text, so `typed` settles
+// which it was. That ends at the caret, and its characters are new even if they're like the old.
+pub fn Edit.between(before: [Char], after: [Char], typed: Stretch) -> Edit {
   claim turns(result, before, after)
 
-  // It takes in nothing past the caret, and starts at the first difference.
-  claim if is_same_past(caret, before, after) { result.removed.from + result.added_count == caret }
-  claim result.removed.is_empty()
+  // It takes in nothing past the caret, and starts with the typing or at the first difference.
+  claim if is_same_past(typed.to, before, after) {
+    result.removed.from + result.added_count == typed.to
+  }
+
+  claim result.removed.from <= typed.from
+  claim result.removed.from == typed.from
+    or result.removed.is_empty()
     or result.added_count == 0
     or before[result.removed.from] != after[result.removed.from]
 
   shorter = min(before.size, after.size)
 
   var kept_at_end = 0
-  while kept_at_end < min(shorter, after.size - caret)
+  while kept_at_end < min(shorter, after.size - typed.to)
       and before[before.size - 1 - kept_at_end] == after[after.size - 1 - kept_at_end] {
     kept_at_end += 1
   }
 
   var from = 0
-  while from < shorter - kept_at_end and before[from] == after[from] { from += 1 }
+  while from < min(shorter - kept_at_end, typed.from) and before[from] == after[from] { from += 1 }
 
   Edit {
     removed: Stretch { from, to: before.size - kept_at_end },
@@ -64,7 +75,7 @@ spec fn is_same_past(caret: Size, before: [Char], after: [Char]) -> Bool {
 }
 
 // How far a stretch's words have moved, if the typing was all after them or all before them.
-pub spec fn drift(part: Stretch, before: [Char], after: [Char], caret: Size) -> Int? {
+pub spec fn drift(part: Stretch, before: [Char], after: [Char], typed: Stretch) -> Int? {
   claim if result is some(shift) {
     0 <= part.from + shift <= part.to + shift <= after.size
       and part.to <= before.size
@@ -72,13 +83,25 @@ pub spec fn drift(part: Stretch, before: [Char], after: [Char], caret: Size) -> 
   }
 
   growth = after.size - before.size
-  if not (is_same_past(caret, before, after) and part.from < part.to <= before.size) { return none }
-  if part.to <= min(caret, caret - growth) and after[..part.to] == before[..part.to] { return 0 }
-  if part.from + growth >= caret { growth } else { none }
+  if not (is_same_past(typed.to, before, after) and part.from < part.to <= before.size) {
+    return none
+  }
+
+  if part.to <= min(typed.from, min(typed.to, typed.to - growth))
+      and after[..part.to] == before[..part.to] {
+    return 0
+  }
+
+  if part.from + growth >= typed.to { growth } else { none }
 }
 
 pub spec fn Stretch.is_moved(self, was: Stretch, shift: Int) -> Bool {
   @from == was.from + shift and @to == was.to + shift
+}
+
+// Whether it starts or ends part of the way through `other`.
+pub spec fn Stretch.splits(self, other: Stretch) -> Bool {
+  other.from < @from < other.to or other.from < @to < other.to
 }
 
 // Where the same words are after an edit, or none if they're all gone. What's typed inside a

@@ -8,10 +8,15 @@ import ../rules/prose { Prose }
 import ../rules/stretch { Stretch }
 import ./fields { AddressField }
 
+// What's been typed since the caret was last moved, and the text as that left it.
+data Typing { prose: Prose, typed: Stretch }
+
 pub view ProseField(label: Str, content: Prose, on.change: Prose, is_main: Bool = false) {
   var id = page.uuid()
   var takes_focus = is_main and content.text.is_empty()
   var lacks_selection = false
+  var typing: Typing? = none
+  var replaced: Stretch? = none
 
   fn selection() -> Stretch { selection_in("prose-{@id}") }
 
@@ -21,9 +26,22 @@ pub view ProseField(label: Str, content: Prose, on.change: Prose, is_main: Bool 
     words
   }
 
+  // Each key counts as typing the ones before it again. So all the words that replace a link's are
+  // linked, as they would be if they were pasted.
+  fn about_to_be_replaced() -> Stretch {
+    selected = selection()
+    latest = @typing else return selected
+    goes_on = latest.prose == content and selected.is_empty() and selected.to == latest.typed.to
+    if goes_on { latest.typed } else { selected }
+  }
+
   fn retype(text: Str) {
+    (growth, caret) = (text.char_count() - content.text.char_count(), selection().to)
+    typed = @replaced.take()?.typed_over(growth, caret) else Stretch { from: caret, to: caret }
+
     var changed = content
-    changed.retype(text, selection().to)
+    changed.retype(text, typed)
+    @typing = Typing { prose: changed, typed }
     @lacks_selection = false
     on.change(changed)
   }
@@ -56,6 +74,7 @@ pub view ProseField(label: Str, content: Prose, on.change: Prose, is_main: Bool 
   }
 
   fn press(key: KeyEvent) {
+    if key.key is "Enter" | "Home" | "End" or key.key.starts_with("Arrow") { @typing = none }
     if key.alt or not (key.ctrl or key.meta) { return }
     match key.key.lower_ascii() {
       "b" => toggle_bold()
@@ -81,6 +100,9 @@ pub view ProseField(label: Str, content: Prose, on.change: Prose, is_main: Bool 
         id="prose-{@id}"
         value={content.text}
         autofocus={@takes_focus}
+        on.pointerdown={@typing = none}
+        on.beforeinput={@replaced = about_to_be_replaced()}
+        on.paste={@replaced = about_to_be_replaced()}
         on.input={retype(value)}
         on.keydown={press(event)}
       ></textarea>

@@ -55,3 +55,12 @@ test "words that replace a selection join a link wholly or not at all, typed or 
     tab.press("ctrl+z")
   }
 }
+
+test "a link that's being typed over ends at a new line, or when the caret is moved" {
+  tab = with_a_link()
+  select(tab, 2, 5)
+  type_keys(tab, "plam")
+  for key in "backspace n {each("enter", "left right")} x".words() { tab.press(key) }
+
+  expect tab.texts(css(".sheet .open .anchor")) == ["plan"]
+}
