@@ -50,3 +50,8 @@ test "anything else is refused" {
   )
   expect read(typed) is none
 }
+
+test "an address that can't work is refused" {
+  typed = each("*|UNSUB|", "<tom@a.org>", "\u{202a}tom@a.org\u{202c}", "https://https://a.org")
+  expect read(typed) is none
+}
