@@ -13,6 +13,11 @@ pub type Address { pub readonly text: Text }
   // A footnote's address is one word, so it can't spill onto a line of its own.
   claim every byte in @text.bytes { byte > ' ' }
   claim every character in @text.chars { not character.is_space() }
+  // It's just what it looks like, with nothing in it that can't be seen.
+  claim every character in @text.chars { not unicode.is_default_ignorable(character) }
+  // A mailing service wouldn't fill in a merge tag that isn't closed.
+  claim if @text.starts_with("*|") { @text.contains("|*") }
+  claim if @text.starts_with(`{{`) { @text.contains(`}}`) }
 
 // Reads an address as a person would type it, and adds "https://" or "mailto:" if it's left out.
 pub fn Address.read(typed: Str) -> Address? {

@@ -55,3 +55,55 @@ test "an address that can't work is refused" {
   typed = each("*|UNSUB|", "<tom@a.org>", "\u{202a}tom@a.org\u{202c}", "https://https://a.org")
   expect read(typed) is none
 }
+
+test "no slip in copying an address leaves it a link" {
+  good = each("a.org", "www.a.org", "https://a.org", "tom@a.org", "mailto:tom@a.org")
+  expect read(good) is not none
+
+  (before, after) = each(
+    ("<", ">"),
+    ("(", ")"),
+    ("[", "]"),
+    ("\{", "}"),
+    ("%", "%"),
+    ("\"", "\""),
+    ("“", "”"),
+    ("", ","),
+    ("", ";"),
+    ("", "…"),
+    ("", "..uk"),
+    ("@", ""),
+    ("https://https://", ""),
+    ("\u{200e}", ""),
+    ("", "?a\u{ad}b"),
+    ("", "?\u{7f}"),
+  )
+  expect read("{before}{good}{after}") is none
+}
+
+test "an address that stops before it names anywhere isn't a link" {
+  whole = each("*|UNSUB|*", `{{list.stop}}`, `{{{stop}}}`, "mailto:t.lee@a.o", "tel:+4")
+  expect read(whole) == whole
+  for end in 0..whole.size { expect read(whole[..end]) is none }
+}
+
+test "an unusual address that works is kept" {
+  typed = each(
+    "http://intranet/notes",
+    "https://tom:secret@a.org:8443/",
+    "http://[2001:db8::1]:80/",
+    "http://192.0.2.1",
+    "https://my_plot.a.org./(old),new",
+    "https://उदाहरण.भारत",
+    "https://i❤.ws",
+    "http://*|UNSUB|*",
+    "*|LIST:URL|*/stop",
+    `https://www.{{site}}/stop?who={{email}}`,
+    "mailto:o'neil+plot@a.org,sue@b.org?subject=Hi",
+    "mailto:?subject=Read%20this",
+    "mailto:*|LIST:EMAIL|*",
+    "tel:(01632)960-123",
+    "tel:*|PHONE|*",
+  )
+  expect read(typed) == typed
+}
