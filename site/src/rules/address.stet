@@ -6,6 +6,11 @@ import unicode
 // with each reader's own link.
 const safe_starts: List<Text> = ["https://", "http://", "mailto:", "tel:", "*|", `{{`]
 
+const merge_tags: List<(Text, Text)> = [("*|", "|*"), (`{{`, `}}`), (`{{{`, `}}}`)]
+
+// These come along when an address is copied out of a sentence.
+const typographic_marks: List<Text> = ["“", "”", "„", "‘", "’", "«", "»", "…", "–", "—"]
+
 pub type Address { pub readonly text: Text }
   // No link can run a script.
   claim not @text.starts_with("javascript:") and not @text.starts_with("data:")
@@ -30,7 +35,7 @@ pub fn Address.read(typed: Str) -> Address? {
     return none
   }
 
-  Address { text }
+  if leads_somewhere(text) { Address { text } } else { none }
 }
 
 // Text that's pasted can bring along a space or a line end that isn't ASCII's, or can't be seen.
@@ -38,10 +43,67 @@ fn has_gap(text: Str) -> Bool {
   claim if is_one_word(text) { not result }
 
   text.bytes.any(byte => byte <= ' ')
-    or text.char_list().any(it => it.is_space() or it is '\u{200b}' | '\u{feff}')
+    or text.char_list()
+      .any(it => it.is_space() or it is '\u{7f}'..='\u{9f}' or unicode.is_default_ignorable(it))
+}
+
+// Whether it names a site, a mailbox or a number, or has a merge tag that will become one.
+fn leads_somewhere(text: Str) -> Bool {
+  claim every tag in merge_tags {
+    if result and text.starts_with(tag.0) { text.contains(tag.1) }
+  }
+
+  place = place_in(text)
+  if merge_tags.any(tag => place.contains(tag.0)) {
+    return merge_tags.all(tag => is_closed(text, tag.0, tag.1))
+  }
+
+  // A message with no mailbox is one for the reader to send to a friend.
+  if text.starts_with("mailto:") { return place.is_empty() or place.split(',').all(is_mailbox) }
+  if text.starts_with("tel:") { return place.bytes.any(byte => byte.is_digit()) }
+  is_server(place)
+}
+
+// What's between the scheme and any path, query or fragment.
+fn place_in(text: Str) -> Str {
+  if text.starts_with("*|") or text.starts_with(`{{`) { return text }
+  (text.cut(':').1 else "").trim_prefix("//").cut_in(ascii_set("/?#")).0
+}
+
+fn is_closed(text: Str, opening: Str, closing: Str) -> Bool {
+  require not opening.is_empty()
+  claim if result and text.starts_with(opening) { text.contains(closing) }
+
+  rest = text.cut_text(opening).1 else return true
+  rest.contains(closing) and not rest.starts_with(closing)
+}
+
+fn is_mailbox(place: Str) -> Bool {
+  (person, some(site)) = place.cut('@') else return false
+  is_person = not person.is_empty() and person.find_in(ascii_set(`<>()[]";:`)) is none
+  is_person and is_site(site) and site.has('.') and not site.ends_with(".")
+}
+
+// A site may have a user before it and a port after it, or be an IPv6 address in brackets.
+fn is_server(place: Str) -> Bool {
+  server = place.cut_last('@').1 else place
+  if server.starts_with("[") { return server.has(':') and server.has(']') }
+
+  (site, port) = server.cut(':')
+  is_site(site) and (port else "80").parse_digits(10) is not none
+}
+
+fn is_site(name: Str) -> Bool {
+  not (name.is_empty() or name.starts_with(".") or name.contains(".."))
+    and name.bytes.all(it => it is 'a'..='z' | 'A'..='Z' | '0'..='9' | '-' | '_' | '.' or it >= 128)
+    and not typographic_marks.any(mark => name.contains(mark))
 }
 
 fn completed(typed: Str) -> Text {
+  claim every start in safe_starts {
+    if result.starts_with(start) and result.size > start.size { stands_for(result, typed) }
+  }
+
   if safe_starts.any(start => typed.starts_with(start)) { return typed }
 
   (host, _) = typed.cut_in(ascii_set("/?#"))
@@ -62,10 +124,11 @@ spec fn stands_for(address: Str, typed: Str) -> Bool {
   }
 }
 
-// A whole address is accepted, even with its scheme in capitals.
+// A whole address that leads somewhere is accepted, even with its scheme in capitals.
 pub proof fn accepts_whole_address(typed: Str, start: Str, rest: Str) {
   require unicode.trim(typed) == "{start}{rest}" and is_one_word("{start.lower_ascii()}{rest}")
   require safe_starts.has(start.lower_ascii()) and not rest.is_empty()
+  require leads_somewhere("{start.lower_ascii()}{rest}")
   claim Address.read(typed) is some(address) and address.text == "{start.lower_ascii()}{rest}"
 
   text = unicode.trim(typed)
@@ -100,13 +163,31 @@ pub proof fn accepts_site(typed: Str, site: Str, path: Str) {
   prove text.cut_in(ascii_set("/?#")).0 == site
   prove site.trim_chars(ascii_set(".")) == site
   prove completed(text) == "https://{site}{path}"
+  site_leads_somewhere(completed(text), "https://", site, path)
+}
+
+pub proof fn site_leads_somewhere(text: Str, scheme: Str, site: Str, path: Str) {
+  require text == "{scheme}{site}{path}" and scheme is "https://" | "http://"
+  require is_domain(site) and (path.is_empty() or path[0] is '/' | '?' | '#')
+  claim leads_somewhere(text)
+
+  prove text.bytes.find(':') == scheme.size - 3
+  prove every at in 0..site.size { text[scheme.size + at] == site[at] }
+  prove place_in(text) == site
+
+  domain_is_a_site(site)
+  prove is_server(site)
+}
+
+proof fn domain_is_a_site(site: Str) {
+  require is_domain(site)
+  claim is_site(site)
 }
 
 // An email address leads to a message to that person.
 pub proof fn accepts_mailbox(typed: Str, person: Str, site: Str) {
   require unicode.trim(typed) == "{person}@{site}" and is_one_word("mailto:{person}@{site}")
-  require is_domain(site)
-  require every byte in person.bytes { is_in_name(byte) or byte is '.' | '+' | '_' | '\'' }
+  require is_ordinary_person(person) and is_domain(site)
   claim Address.read(typed) is some(address) and address.text == "mailto:{person}@{site}"
 
   text = unicode.trim(typed)
@@ -118,22 +199,46 @@ pub proof fn accepts_mailbox(typed: Str, person: Str, site: Str) {
   prove text.trim_end_chars(ascii_set(".")) == text
   prove text.trim_chars(ascii_set(".")).has('.')
   prove completed(text) == "mailto:{person}@{site}"
+  mailbox_leads_somewhere(completed(text), person, site)
+}
+
+pub proof fn mailbox_leads_somewhere(text: Str, person: Str, site: Str) {
+  require text == "mailto:{person}@{site}" and is_ordinary_person(person) and is_domain(site)
+  claim leads_somewhere(text)
+
+  prove text.bytes.find(':') == 6
+  prove every byte in text.bytes { byte is not '/' | '?' | '#' | '*' | '{' | ',' }
+
+  place = place_in(text)
+  prove place == "{person}@{site}"
+  prove place.bytes.find('@') == person.size
+  domain_is_a_site(site)
+  prove is_mailbox(place)
+}
+
+spec fn is_ordinary_person(person: Str) -> Bool {
+  not person.is_empty()
+    and every byte in person.bytes { is_in_name(byte) or byte is '.' | '+' | '_' | '\'' }
 }
 
 // Two or more names, with dots between them.
 spec fn is_domain(site: Str) -> Bool {
   site.has('.')
+    and not site.contains("..")
     and is_in_name(site[0])
     and is_in_name(site[site.size - 1])
     and every byte in site.bytes { is_in_name(byte) or byte == '.' }
 }
 
-// The bytes from 128 up are those of other alphabets.
+// The bytes from 128 up are those of other alphabets, but for the two that begin punctuation.
 spec fn is_in_name(byte: u8) -> Bool {
-  byte is 'a'..='z' | 'A'..='Z' | '0'..='9' | '-' or byte >= 128
+  byte is 'a'..='z' | 'A'..='Z' | '0'..='9' | '-' or (byte >= 128 and byte is not 0xc2 | 0xe2)
 }
 
 spec fn is_one_word(text: Str) -> Bool {
-  (every byte in text.bytes { byte > ' ' })
-    and every code in utf8_chars(text.bytes) { not is_blank_char(code) }
+  (every byte in text.bytes { byte > ' ' }) and every code in utf8_chars(text.bytes) {
+    not is_blank_char(code)
+      and code is not 0x7f..=0x9f
+      and not unicode.is_default_ignorable_spec(code)
+  }
 }
