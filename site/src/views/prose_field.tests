@@ -64,3 +64,10 @@ test "a link that's being typed over ends at a new line, or when the caret is mo
 
   expect tab.texts(css(".sheet .open .anchor")) == ["plan"]
 }
+
+test "Bold works on a selection that starts inside a link" {
+  tab = with_a_link()
+  select(tab, 3, 5)
+  tab.press("ctrl+b")
+  expect tab.texts(css(".sheet b")) == ["Saturday, March 13"]
+}
