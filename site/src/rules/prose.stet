@@ -61,6 +61,11 @@ pub fn Prose.retype(edit self, text: Str, typed: Stretch) {
 
 fn Prose.is_bold_at(self, position: Int) -> Bool { @bold.any(part => part.has(position)) }
 
+// A link is bold as a whole or not at all, so that it stays one link with one footnote.
+fn Prose.looks_bold_at(self, position: Int) -> Bool {
+  @is_bold_at(@links.first_where(link => link.over.has(position))?.over.from else position)
+}
+
 // Makes the selection bold, unless it starts in bold, and then makes it ordinary.
 pub fn Prose.toggle_bold(edit self, selection: Stretch) {
   require selection.is_inside(@text)
@@ -72,6 +77,11 @@ pub fn Prose.toggle_bold(edit self, selection: Stretch) {
       } else {
         (old self).is_bold_at(position)
       }
+  }
+
+  // Whatever links it's in, all of the selection is seen to have the new weight.
+  claim every position in selection.from..selection.to {
+    @looks_bold_at(position) != (old self).looks_bold_at(selection.from)
   }
 
   was_bold = @is_bold_at(selection.from)
@@ -134,9 +144,7 @@ pub fn Prose.runs(self) -> List<Run> {
     invariant every run in runs { is_on_one_line(run) }
 
     link = @links.find_where(it => it.over.has(position))
-
-    // A link is bold as a whole or not at all, so that it stays one link with one footnote.
-    is_bold = @is_bold_at(if link is some(index) { @links[index].over.from } else { position })
+    is_bold = @looks_bold_at(position)
     prove @leads_to(link) == letters.link_at(self, position)
     goes_on = runs.last() is some(last)
       and last.is_bold == is_bold
