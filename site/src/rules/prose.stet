@@ -63,7 +63,18 @@ fn Prose.is_bold_at(self, position: Int) -> Bool { @bold.any(part => part.has(po
 
 // A link is bold as a whole or not at all, so that it stays one link with one footnote.
 fn Prose.looks_bold_at(self, position: Int) -> Bool {
-  @is_bold_at(@links.first_where(link => link.over.has(position))?.over.from else position)
+  @is_bold_at(@link_around(position)?.from else position)
+}
+
+fn Prose.link_around(self, position: Int) -> Stretch? {
+  @links.first_where(link => link.over.has(position))?.over
+}
+
+fn Prose.with_whole_links(self, part: Stretch) -> Stretch {
+  Stretch {
+    from: @link_around(part.from)?.from else part.from,
+    to: @link_around(part.to - 1)?.to else part.to,
+  }
 }
 
 // Makes the selection bold, unless it starts in bold, and then makes it ordinary.
@@ -72,8 +83,8 @@ pub fn Prose.toggle_bold(edit self, selection: Stretch) {
   claim @text == old @text and @links == old @links
   claim every position: Int {
     @is_bold_at(position)
-      == if selection.has(position) {
-        not (old self).is_bold_at(selection.from)
+      == if (old self).with_whole_links(selection).has(position) {
+        not (old self).looks_bold_at(selection.from)
       } else {
         (old self).is_bold_at(position)
       }
@@ -84,9 +95,17 @@ pub fn Prose.toggle_bold(edit self, selection: Stretch) {
     @looks_bold_at(position) != (old self).looks_bold_at(selection.from)
   }
 
-  was_bold = @is_bold_at(selection.from)
-  @bold = @bold.flat_map(part => part.without(selection))
-  if not was_bold { @bold.push(selection) }
+  // Outside it, only the rest of those links can change.
+  claim every position: Int {
+    @is_bold_at(position) == (old self).is_bold_at(position)
+      or selection.has(position)
+      or any link in @links { link.over.has(position) and link.over.overlaps(selection) }
+  }
+
+  words = @with_whole_links(selection)
+  was_bold = @looks_bold_at(selection.from)
+  @bold = @bold.flat_map(part => part.without(words))
+  if not was_bold { @bold.push(words) }
 }
 
 // Links the selection, in place of any links that it touches. Returns the new link's index.
