@@ -37,3 +37,9 @@ test "a button that's left out for want of words gets a note" {
   row = Row { body: :columns(Columns(:halves, [[:divider, :button(button)]])) }
   expect for_row(row) == :wordless_button
 }
+
+test "a link that's left on only a space gets a note" {
+  var text = linked_to("a.org")
+  text.retype("Our  ", Stretch { from: 4, to: 5 })
+  for row in holding(text) { expect for_row(row) is not none }
+}
