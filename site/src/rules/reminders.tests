@@ -43,3 +43,20 @@ test "a link that's left on only a space gets a note" {
   text.retype("Our  ", Stretch { from: 4, to: 5 })
   for row in holding(text) { expect for_row(row) is not none }
 }
+
+test "so does any link or button that a reader couldn't see, wherever it is" {
+  unseen = each("\u{200e}", "\u{ad}", "\u{202a} \u{202c}", "\u{fe0f}\u{a0}", "\u{7f}\n")
+  var text = linked_to("a.org")
+  text.retype("Our {unseen}", Stretch { from: 4, to: 4 + unseen.char_count() })
+
+  labeled: List<Row> = [
+    Row { body: :single(:button(Button { label: unseen, address: "a.org" })) },
+    Row { body: :unsubscribe(Unsubscribe { label: unseen, address: "a.org" }) },
+  ]
+  for row in labeled + holding(text) { expect for_row(row) is not none }
+}
+
+test "an unsubscribe link that's left blank needs no note, since it's given words" {
+  way_out = Unsubscribe { label: each("", " ", "\u{1}", "\u{200b}"), address: "a.org" }
+  expect for_row(Row { body: :unsubscribe(way_out) }) is none
+}
