@@ -1,4 +1,5 @@
 // Things in a row that the writer would want to fix before sending.
+import unicode
 import ./address { Address }
 import ./blocks { Block }
 import ./items
@@ -10,6 +11,7 @@ pub table Reminder | text: Str {
   empty            | "There’s nothing in this row yet."
   wordless_button  | "A button has no words, so it’s left out."
   unlinked         | "A link or a button has no address that works."
+  wordless_link    | "A link has no words to click on."
   false_footnote   | "A number in square brackets will look like a footnote in the plain text."
 }
 
@@ -27,6 +29,10 @@ pub fn for_row(row: Row) -> Reminder? {
   }
 
   if about_links is not none { return about_links }
+  if lines.any(item => item.phrases.any(it => it.link is not none and is_unseen(it.words))) {
+    return :wordless_link
+  }
+
   if lines.any(item => has_bracketed_number(item.words())) { :false_footnote } else { none }
 }
 
@@ -41,7 +47,13 @@ fn for_block(block: Block) -> Reminder? {
 }
 
 fn for_prose(text: Prose) -> Reminder? {
-  if text.links.any(link => Address.read(link.address) is none) { :unlinked } else { none }
+  if text.links.any(link => Address.read(link.address) is none) { return :unlinked }
+  if text.links.any(link => is_unseen(text.words_in(link.over))) { :wordless_link } else { none }
+}
+
+fn is_unseen(words: Str) -> Bool {
+  words.char_list()
+    .all(it => it == ' ' or not unicode.is_printable(it) or unicode.is_default_ignorable(it))
 }
 
 fn has_bracketed_number(words: Str) -> Bool {
