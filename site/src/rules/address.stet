@@ -136,14 +136,10 @@ pub proof fn accepts_whole_address(typed: Str, start: Str, rest: Str) {
   prove every at in 0..start.size { text[at].lower_ascii() == lower[at] }
   if lower.bytes.find(':') is some(colon) {
     prove start.bytes[colon..] == lower.bytes[colon..]
-    prove text[colon] == ':'
-    prove every at in 0..colon { text[at] is not ':' | '.' }
     prove text.bytes.find(':') == colon
     prove every safe in safe_starts {
       if text.starts_with(safe) { safe == lower and start == lower }
     }
-  } else {
-    prove start == lower
   }
 
   prove completed(text) == "{lower}{rest}"

@@ -135,7 +135,6 @@ fn size_within(wording: Wording, style: Str, room: Int) -> Size {
     invariant used == bytes_through(wording, style, size) and (size == 0 or used <= room)
 
     spec next = size + "{character}".size
-    prove next <= wording.words.size and wording.words.bytes[size..next] == "{character}".bytes
     prove every inside in size + 1..next { not wording.words.is_boundary(inside) }
     prove escaped(wording.words.bytes[size..])
       == escaped("{character}".bytes) + escaped(wording.words.bytes[next..])
