@@ -53,10 +53,9 @@ fn leads_somewhere(text: Str) -> Bool {
     if result and text.starts_with(tag.0) { text.contains(tag.1) }
   }
 
+  if not merge_tags.all(tag => is_closed(text, tag.0, tag.1)) { return false }
   place = place_in(text)
-  if merge_tags.any(tag => place.contains(tag.0)) {
-    return merge_tags.all(tag => is_closed(text, tag.0, tag.1))
-  }
+  if merge_tags.any(tag => place.contains(tag.0)) { return true }
 
   // A message with no mailbox is one for the reader to send to a friend.
   if text.starts_with("mailto:") { return place.is_empty() or place.split(',').all(is_mailbox) }
@@ -75,7 +74,7 @@ fn is_closed(text: Str, opening: Str, closing: Str) -> Bool {
   claim if result and text.starts_with(opening) { text.contains(closing) }
 
   rest = text.cut_text(opening).1 else return true
-  rest.contains(closing) and not rest.starts_with(closing)
+  rest.split_text(opening).all(tag => tag.contains(closing) and not tag.starts_with(closing))
 }
 
 fn is_mailbox(place: Str) -> Bool {
@@ -148,7 +147,7 @@ pub proof fn accepts_whole_address(typed: Str, start: Str, rest: Str) {
 // A site's name leads to that site, with any path, query or fragment that follows it.
 pub proof fn accepts_site(typed: Str, site: Str, path: Str) {
   require unicode.trim(typed) == "{site}{path}" and is_one_word("https://{site}{path}")
-  require is_domain(site) and (path.is_empty() or path[0] is '/' | '?' | '#')
+  require is_domain(site) and is_ordinary_path(path)
   claim Address.read(typed) is some(address) and address.text == "https://{site}{path}"
 
   text = unicode.trim(typed)
@@ -164,11 +163,12 @@ pub proof fn accepts_site(typed: Str, site: Str, path: Str) {
 
 pub proof fn site_leads_somewhere(text: Str, scheme: Str, site: Str, path: Str) {
   require text == "{scheme}{site}{path}" and scheme is "https://" | "http://"
-  require is_domain(site) and (path.is_empty() or path[0] is '/' | '?' | '#')
+  require is_domain(site) and is_ordinary_path(path)
   claim leads_somewhere(text)
 
   prove text.bytes.find(':') == scheme.size - 3
   prove every at in 0..site.size { text[scheme.size + at] == site[at] }
+  prove every byte in text.bytes { byte is not '|' | '{' }
   prove place_in(text) == site
 
   domain_is_a_site(site)
@@ -210,6 +210,11 @@ pub proof fn mailbox_leads_somewhere(text: Str, person: Str, site: Str) {
   prove place.bytes.find('@') == person.size
   domain_is_a_site(site)
   prove is_mailbox(place)
+}
+
+// It has no merge tag, which would have to be closed.
+spec fn is_ordinary_path(path: Str) -> Bool {
+  (path.is_empty() or path[0] is '/' | '?' | '#') and not path.has('|') and not path.has('{')
 }
 
 spec fn is_ordinary_person(person: Str) -> Bool {

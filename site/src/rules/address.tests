@@ -107,3 +107,10 @@ test "an unusual address that works is kept" {
   )
   expect read(typed) == typed
 }
+
+test "a merge tag has to be closed wherever it is" {
+  start = each("https://a.org/stop?who=", "*|LIST:URL|*/", `{{site}}/`)
+  tag = each("*|EMAIL|*", `{{email}}`)
+  expect read("{start}{tag}") == "{start}{tag}"
+  for end in 2..tag.size { expect read("{start}{tag[..end]}") is none }
+}

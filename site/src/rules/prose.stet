@@ -77,7 +77,8 @@ fn Prose.with_whole_links(self, part: Stretch) -> Stretch {
   }
 }
 
-// Makes the selection bold, unless it starts in bold, and then makes it ordinary.
+// Makes the selection bold, unless it starts in bold, and then makes it ordinary. That goes for all
+// of any link that it touches.
 pub fn Prose.toggle_bold(edit self, selection: Stretch) {
   require selection.is_inside(@text)
   claim @text == old @text and @links == old @links
