@@ -123,8 +123,29 @@ spec fn stands_for(address: Str, typed: Str) -> Bool {
   }
 }
 
-// A whole address that leads somewhere is accepted, even with its scheme in capitals.
-pub proof fn accepts_whole_address(typed: Str, start: Str, rest: Str) {
+// A site's address is accepted with its scheme, even in capitals.
+pub proof fn accepts_whole_address(typed: Str, scheme: Str, site: Str, path: Str) {
+  require unicode.trim(typed) == "{scheme}{site}{path}"
+  require scheme.lower_ascii() is "https://" | "http://"
+  require is_one_word("{scheme.lower_ascii()}{site}{path}") and is_domain(site) and is_path(path)
+  claim Address.read(typed) is some(address)
+    and address.text == "{scheme.lower_ascii()}{site}{path}"
+
+  site_leads_somewhere("{scheme.lower_ascii()}{site}{path}", scheme.lower_ascii(), site, path)
+  scheme_is_lowered(typed, scheme, "{site}{path}")
+}
+
+// So is an email address.
+pub proof fn accepts_whole_mailbox(typed: Str, scheme: Str, person: Str, site: Str) {
+  require unicode.trim(typed) == "{scheme}{person}@{site}" and scheme.lower_ascii() == "mailto:"
+  require is_one_word("mailto:{person}@{site}") and is_ordinary_person(person) and is_domain(site)
+  claim Address.read(typed) is some(address) and address.text == "mailto:{person}@{site}"
+
+  mailbox_leads_somewhere("mailto:{person}@{site}", person, site)
+  scheme_is_lowered(typed, scheme, "{person}@{site}")
+}
+
+proof fn scheme_is_lowered(typed: Str, start: Str, rest: Str) {
   require unicode.trim(typed) == "{start}{rest}" and is_one_word("{start.lower_ascii()}{rest}")
   require safe_starts.has(start.lower_ascii()) and not rest.is_empty()
   require leads_somewhere("{start.lower_ascii()}{rest}")
@@ -147,7 +168,7 @@ pub proof fn accepts_whole_address(typed: Str, start: Str, rest: Str) {
 // A site's name leads to that site, with any path, query or fragment that follows it.
 pub proof fn accepts_site(typed: Str, site: Str, path: Str) {
   require unicode.trim(typed) == "{site}{path}" and is_one_word("https://{site}{path}")
-  require is_domain(site) and is_ordinary_path(path)
+  require is_domain(site) and is_path(path)
   claim Address.read(typed) is some(address) and address.text == "https://{site}{path}"
 
   text = unicode.trim(typed)
@@ -161,18 +182,76 @@ pub proof fn accepts_site(typed: Str, site: Str, path: Str) {
   site_leads_somewhere(completed(text), "https://", site, path)
 }
 
-pub proof fn site_leads_somewhere(text: Str, scheme: Str, site: Str, path: Str) {
+proof fn site_leads_somewhere(text: Str, scheme: Str, site: Str, path: Str) {
   require text == "{scheme}{site}{path}" and scheme is "https://" | "http://"
-  require is_domain(site) and is_ordinary_path(path)
+  require is_domain(site) and is_path(path)
   claim leads_somewhere(text)
 
   prove text.bytes.find(':') == scheme.size - 3
   prove every at in 0..site.size { text[scheme.size + at] == site[at] }
-  prove every byte in text.bytes { byte is not '|' | '{' }
   prove place_in(text) == site
+
+  start = scheme.size + site.size
+  prove every at in 0..start { text[at] is not '*' | '{' }
+  prove text.bytes[start..] == path.bytes
+  tags_in_path_are_closed(text, start, "*|", "|*")
+  tags_in_path_are_closed(text, start, `{{`, `}}`)
+  tags_in_path_are_closed(text, start, `{{{`, `}}}`)
 
   domain_is_a_site(site)
   prove is_server(site)
+}
+
+proof fn tags_in_path_are_closed(text: Str, start: Size, opening: Str, closing: Str) {
+  require start <= text.size and not opening.is_empty() and not closing.is_empty()
+  require every at in 0..start { text[at] != opening[0] }
+  require closes_every_tag(text.bytes[start..], opening, closing)
+  claim is_closed(text, opening, closing)
+
+  (before, some(rest)) = text.cut_text(opening) else return
+  prove appears_at(text, opening, before.size)
+  prove text[before.size] == opening[0]
+  rest_is_closed(text.bytes[start..], before.size - start, opening, closing)
+  prove rest.bytes == text.bytes[start..][before.size - start + opening.size..]
+  parts_are_closed(rest, opening, closing)
+}
+
+proof fn rest_is_closed(text: [u8], at: Int, opening: [u8], closing: [u8]) {
+  require opening.size > 0 and appears_at(text, opening, at)
+  require closes_every_tag(text, opening, closing)
+
+  spec rest = text[at + opening.size..]
+  claim finishes_tag(rest, opening, closing) and closes_every_tag(rest, opening, closing)
+
+  prove every next in 0..rest.size {
+    if appears_at(rest, opening, next) {
+      finishes_tag(rest[next + opening.size..], opening, closing)
+    }
+  } by {
+    prove appears_at(text, opening, at + opening.size + next)
+    prove rest[next + opening.size..] == text[at + opening.size + next + opening.size..]
+  }
+}
+
+proof fn parts_are_closed(rest: [u8], opening: [u8], closing: [u8]) {
+  require opening.size > 0 and closing.size > 0
+  require finishes_tag(rest, opening, closing) and closes_every_tag(rest, opening, closing)
+  decreases rest.size
+  claim every tag in rest.text_parts(opening) {
+    tag.contains(closing) and not tag.starts_with(closing)
+  }
+
+  next = first_split_index(rest, opening, 0)
+  if next < 0 { return }
+  prove appears_at(rest, opening, next)
+  prove every end in 0..=next - closing.size {
+    if appears_at(rest, closing, end) { appears_at(rest[..next], closing, end) }
+  }
+
+  prove rest[..next].contains(closing)
+  prove not rest[..next].starts_with(closing)
+  rest_is_closed(rest, next, opening, closing)
+  parts_are_closed(rest[next + opening.size..], opening, closing)
 }
 
 proof fn domain_is_a_site(site: Str) {
@@ -198,7 +277,7 @@ pub proof fn accepts_mailbox(typed: Str, person: Str, site: Str) {
   mailbox_leads_somewhere(completed(text), person, site)
 }
 
-pub proof fn mailbox_leads_somewhere(text: Str, person: Str, site: Str) {
+proof fn mailbox_leads_somewhere(text: Str, person: Str, site: Str) {
   require text == "mailto:{person}@{site}" and is_ordinary_person(person) and is_domain(site)
   claim leads_somewhere(text)
 
@@ -212,9 +291,26 @@ pub proof fn mailbox_leads_somewhere(text: Str, person: Str, site: Str) {
   prove is_mailbox(place)
 }
 
-// It has no merge tag, which would have to be closed.
-spec fn is_ordinary_path(path: Str) -> Bool {
-  (path.is_empty() or path[0] is '/' | '?' | '#') and not path.has('|') and not path.has('{')
+// Any path, query or fragment that has no unclosed merge tag.
+spec fn is_path(path: Str) -> Bool {
+  (path.is_empty() or path[0] is '/' | '?' | '#')
+    and closes_every_tag(path, "*|", "|*")
+    and closes_every_tag(path, `{{`, `}}`)
+    and closes_every_tag(path, `{{{`, `}}}`)
+}
+
+spec fn closes_every_tag(text: [u8], opening: [u8], closing: [u8]) -> Bool {
+  every at in 0..text.size {
+    if appears_at(text, opening, at) { finishes_tag(text[at + opening.size..], opening, closing) }
+  }
+}
+
+// The tag isn't empty, and it's closed before another opens.
+spec fn finishes_tag(rest: [u8], opening: [u8], closing: [u8]) -> Bool {
+  not rest.starts_with(closing) and any end in 0..rest.size {
+    appears_at(rest, closing, end)
+      and every at in 0..end + closing.size { not appears_at(rest, opening, at) }
+  }
 }
 
 spec fn is_ordinary_person(person: Str) -> Bool {

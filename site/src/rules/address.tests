@@ -114,3 +114,8 @@ test "a merge tag has to be closed wherever it is" {
   expect read("{start}{tag}") == "{start}{tag}"
   for end in 2..tag.size { expect read("{start}{tag[..end]}") is none }
 }
+
+test "a path may have bars and braces that aren't a merge tag's" {
+  path = each("/map?pins=1|2", `/d?id={AB-12}`, `/{`, "/|*", `?q={"a":{"b":1}}`, `/{{id}}|{`)
+  expect read("{each("", "https://")}a.example{path}") == "https://a.example{path}"
+}
