@@ -17,6 +17,11 @@ pub fn copied_html(tab: BrowserTab) -> Text {
   tab.copied() else panic("nothing was copied")
 }
 
+pub fn copied_plain(tab: BrowserTab) -> Text {
+  tab.click("Copy plain text")
+  tab.copied() else panic("nothing was copied")
+}
+
 pub fn set_limit(tab: BrowserTab, bytes: Int) {
   tab.type("Limit in bytes", "{bytes}")
   tab.press("enter")

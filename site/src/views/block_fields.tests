@@ -1,5 +1,5 @@
 import test_tabs { BrowserTab, css, open_tab }
-import ../helpers { open_row, plain_text }
+import ../helpers { copied_html, copied_plain, open_row, plain_text }
 
 with test_tabs
 
@@ -80,4 +80,20 @@ test "each field fills its own part of its block" {
   tab.type(lower_field, "Lower")
   tab.type(upper_field, "Upper")
   expect plain_text(tab).contains("Upper Lower")
+}
+
+test "each mailing service's unsubscribe tag is exported as it was typed" {
+  tab = open_tab("/")
+  for control in ["File", "Start a blank newsletter", "Replace"] { tab.click(control) }
+  open_row(tab, "Unsubscribe block")
+
+  for tag in [
+    `{{ unsubscribe }}`, `{{ list.stop}}`, `{% unsubscribe_link %}`, `{$unsubscribe}`,
+    "%unsubscribe_url%", "%%unsubscribe%%", "[[UNSUB_LINK_EN]]",
+  ] {
+    tab.type("Address, or a merge tag such as *|UNSUB|*", tag)
+    expect copied_html(tab).contains("href=\"{tag}\"")
+    expect copied_plain(tab) == "Unsubscribe [1]\n\n[1] {tag}\n"
+    expect tab.count(css(".reminder, .alarm")) == 0
+  }
 }
