@@ -291,6 +291,38 @@ proof fn mailbox_leads_somewhere(text: Str, person: Str, site: Str) {
   prove is_mailbox(place)
 }
 
+// A merge tag that's the whole address is kept just as it was typed.
+pub proof fn accepts_lone_tag(typed: Str) {
+  require is_name_in_brackets(unicode.trim(typed))
+  claim Address.read(typed) is some(address) and address.text == unicode.trim(typed)
+}
+
+spec fn is_name_in_brackets(text: [u8]) -> Bool {
+  is_dotted_name_in(text, `{{`, `}}`)
+    or is_dotted_name_in(text, `{%`, `%}`)
+    or not text.has('.')
+      and (is_name_in(text, `{$`, `}`)
+        or is_name_in(text, "%", "%")
+        or is_name_in(text, "%%", "%%")
+        or is_name_in(text, "[[", "]]"))
+}
+
+// The name may have a space on either side.
+spec fn is_dotted_name_in(text: [u8], opening: [u8], closing: [u8]) -> Bool {
+  is_name_in(text, opening, closing)
+    or is_name_in(text, opening + " ".bytes, closing)
+    or is_name_in(text, opening, " ".bytes + closing)
+    or is_name_in(text, opening + " ".bytes, " ".bytes + closing)
+}
+
+spec fn is_name_in(text: [u8], opening: [u8], closing: [u8]) -> Bool {
+  (from, to) = (opening.size, text.size - closing.size)
+  text.starts_with(opening)
+    and text.ends_with(closing)
+    and (any at in from..to { text[at] != '.' })
+    and every at in from..to { text[at] is 'a'..='z' | 'A'..='Z' | '0'..='9' | '_' | '.' }
+}
+
 // Any path, query or fragment that has no unclosed merge tag.
 spec fn is_path(path: Str) -> Bool {
   (path.is_empty() or path[0] is '/' | '?' | '#')

@@ -119,3 +119,33 @@ test "a path may have bars and braces that aren't a merge tag's" {
   path = each("/map?pins=1|2", `/d?id={AB-12}`, `/{`, "/|*", `?q={"a":{"b":1}}`, `/{{id}}|{`)
   expect read("{each("", "https://")}a.example{path}") == "https://a.example{path}"
 }
+
+test "anything that's only like a merge tag is refused" {
+  typed = each(
+    `{{ }}`,
+    `{{ two words }}`,
+    `{$unsubscribe`,
+    "%unsubscribe",
+    "%%unsubscribe%",
+    "%a.org%",
+    "%x%javascript:alert(1)",
+    "*|UNSUB",
+    "%",
+    "%%",
+    "%%%",
+    "%%%%",
+    `{%}`,
+    `{{ . }}`,
+    `{{  stop }}`,
+    "\{\{\tstop }}",
+    "\{\{\u{a0}stop }}",
+    `{$ stop }`,
+    `{$list.stop}`,
+    `{% stop }}`,
+    "[[arrêt]]",
+    `{{ site }}/stop`,
+    `a.org/{{ stop }}`,
+    "%x%\n[2] %y%",
+  )
+  expect read(typed) is none
+}
