@@ -8,16 +8,28 @@ const safe_starts: List<Text> = ["https://", "http://", "mailto:", "tel:", "*|",
 
 const merge_tags: List<(Text, Text)> = [("*|", "|*"), (`{{`, `}}`), (`{{{`, `}}}`)]
 
+// Other services' tags, which are only known as a whole address. In one that `is_roomy`, the name
+// may have dots in it, and a space on either side.
+table LoneTag   | opening: Str | closing: Str | is_roomy: Bool {
+  braces        | `{{`         | `}}`         | true
+  brace_percent | `{%`         | `%}`         | true
+  brace_dollar  | `{$`         | `}`          | false
+  percent       | "%"          | "%"          | false
+  percents      | "%%"         | "%%"         | false
+  squares       | "[["         | "]]"         | false
+}
+
 // These come along when an address is copied out of a sentence.
 const typographic_marks: List<Text> = ["“", "”", "„", "‘", "’", "«", "»", "…", "–", "—"]
 
 pub type Address { pub readonly text: Text }
   // No link can run a script.
   claim not @text.starts_with("javascript:") and not @text.starts_with("data:")
-  claim any start in safe_starts { @text.starts_with(start) }
-  // A footnote's address is one word, so it can't spill onto a line of its own.
-  claim every byte in @text.bytes { byte > ' ' }
-  claim every character in @text.chars { not character.is_space() }
+  claim is_name_in_brackets(@text) or any start in safe_starts { @text.starts_with(start) }
+  // An address can't forge a footnote, either on a line of its own or further along the same one.
+  claim every byte in @text.bytes { byte >= ' ' }
+  claim every character in @text.chars { character == ' ' or not character.is_space() }
+  claim if @text.has(' ') { is_name_in_brackets(@text) and not @text.has('[') }
   // It's just what it looks like, with nothing in it that can't be seen.
   claim every character in @text.chars { not unicode.is_default_ignorable(character) }
   // A mailing service wouldn't fill in a merge tag that isn't closed.
@@ -29,13 +41,41 @@ pub fn Address.read(typed: Str) -> Address? {
   claim if result is some(address) { stands_for(address.text, unicode.trim(typed)) }
   claim if typed.is_empty() { result is none }
 
-  text = completed(unicode.trim(typed))
+  trimmed = unicode.trim(typed)
+  if is_lone_tag(trimmed) { return Address { text: trimmed } }
+
+  text = completed(trimmed)
   if has_gap(text) { return none }
   if not safe_starts.any(start => text.starts_with(start) and text.size > start.size) {
     return none
   }
 
   if leads_somewhere(text) { Address { text } } else { none }
+}
+
+fn is_lone_tag(text: Str) -> Bool {
+  claim result == is_name_in_brackets(text)
+
+  LoneTag.all.any(tag => tag.matches(text))
+}
+
+fn LoneTag.matches(self, text: [u8]) -> Bool {
+  claim result
+    == if @is_roomy {
+      is_dotted_name_in(text, @opening, @closing)
+    } else {
+      is_name_in(text, @opening, @closing) and not text.has('.')
+    }
+
+  var from = @opening.size, to = text.size - @closing.size
+  if not (from < to and text.starts_with(@opening) and text.ends_with(@closing)) { return false }
+  if @is_roomy and text[from] == ' ' { from += 1 }
+  if @is_roomy and text[to - 1] == ' ' { to -= 1 }
+  from < to
+    and text[from..to].any(byte => byte != '.')
+    and text[from..to].all(
+      it => it is 'a'..='z' | 'A'..='Z' | '0'..='9' | '_' or (@is_roomy and it == '.')
+    )
 }
 
 // Text that's pasted can bring along a space or a line end that isn't ASCII's, or can't be seen.
@@ -116,11 +156,14 @@ fn completed(typed: Str) -> Text {
 
 // A link leads to what was typed. Only a scheme is ever added, or put in lower case.
 spec fn stands_for(address: Str, typed: Str) -> Bool {
-  address == "https://{typed}" or address == "mailto:{typed}" or any start in safe_starts {
-    start.size < typed.size
-      and typed.bytes[..start.size].lower_ascii() == start.bytes
-      and address.bytes == start.bytes + typed.bytes[start.size..]
-  }
+  (address == typed and is_name_in_brackets(typed))
+    or address == "https://{typed}"
+    or address == "mailto:{typed}"
+    or any start in safe_starts {
+      start.size < typed.size
+        and typed.bytes[..start.size].lower_ascii() == start.bytes
+        and address.bytes == start.bytes + typed.bytes[start.size..]
+    }
 }
 
 // A site's address is accepted with its scheme, even in capitals.
