@@ -66,3 +66,35 @@ test "every link gets the next number, and words with no address get none" {
 
     """
 }
+
+// Each link is from one character up to another.
+fn story_with(text: Str, links: [(Size, Size)]) -> Block {
+  var body = Prose(text)
+  for (from, to) in links {
+    link = body.add_link(Stretch { from, to })
+    body.set_address(link, "a.org/{link}")
+  }
+
+  :story(Story { body })
+}
+
+fn first_line(text: Str, links: [(Size, Size)]) -> Text {
+  printed([story_with(text, links)]).cut('\n').0
+}
+
+test "a number waits for the end of the word that its link ends in" {
+  expect first_line("See the maps.", [(8, 11)]) == "See the maps [1]."
+  expect first_line("Tom’s plot", [(0, 3)]) == "Tom’s [1] plot"
+  expect first_line("Tom's plot", [(0, 4)]) == "Tom's [1] plot"
+  expect first_line("greenhouse key", [(0, 5), (5, 10)]) == "greenhouse [1] [2] key"
+  expect first_line("greenhouse key", [(0, 5), (5, 14)]) == "greenhouse [1] key [2]"
+  expect first_line("cafe\u{301}s", [(0, 4)]) == "cafe\u{301}s [1]"
+  expect first_line("请看地图再来。谢谢", [(2, 4)]) == "请看地图再来 [1]。谢谢"
+}
+
+test "any other number stays with its link" {
+  expect first_line("map-making", [(0, 3)]) == "map [1]-making"
+  expect first_line("map-making", [(0, 4)]) == "map- [1]making"
+  expect first_line("the plots’ map", [(4, 9)]) == "the plots [1]’ map"
+  expect first_line("map\ns", [(0, 3)]) == "map [1]"
+}

@@ -46,7 +46,7 @@ test "selected words are linked, stay linked as the text changes, and are unlink
   for key in ["s", "left", "left", "left", "left", "m", "y", "space"] { tab.press(key) }
 
   expect tab.attribute(css(".sheet .anchor", text: "map"), "title") == "https://a.org"
-  expect plain_text(tab).contains("🌱 see my map [4]s")
+  expect plain_text(tab).contains("🌱 see my maps [4]")
 
   tab.click("Unlink “map”")
   expect plain_text(tab).contains("🌱 see my maps You get")
