@@ -98,3 +98,63 @@ test "any other number stays with its link" {
   expect first_line("the plots’ map", [(4, 9)]) == "the plots [1]’ map"
   expect first_line("map\ns", [(0, 3)]) == "map [1]"
 }
+
+table Word   | text: Str {
+  short      | "a"
+  ordinary   | "map"
+  accented   | "e\u{301}té"
+  numeric    | "4b٣"
+  possessive | "Tom’s"
+  clipped    | "o'n'o"
+  devanagari | "नक्शा"
+  unspaced   | "地图𠮷"
+}
+
+// What comes between two words.
+table Break     | text: Str {
+  space         | " "
+  hyphen        | "-"
+  underscore    | "_"
+  emoji         | "🌱"
+  closing_quote | "’,"
+  opening_quote | "('"
+  two_quotes    | "''"
+}
+
+type Change = nothing | link | no_link | weight
+
+test "wherever links and bold start and stop, no number is inside a word or any later" (
+  pairs: List<(Word, Break)>,
+  changes: List<Change>,
+) {
+  if pairs.is_empty() or changes.is_empty() { return }
+
+  // A number can only come after one of these.
+  units = pairs.flat_map(((word, gap)) => ["{word.text}"] + gap.text.char_list().map(it => "{it}"))
+  var body = Prose(units.join("")), start: Size? = none
+  size = body.text.char_count()
+  for at in 0..size {
+    change = changes[at % changes.size]
+    if change is :weight { body.toggle_bold(Stretch { from: at, to: size }) }
+    if change is not :link | :no_link { continue }
+
+    if start is some(from) and not body.words_in(Stretch { from, to: at }).is_blank() {
+      link = body.add_link(Stretch { from, to: at })
+      body.set_address(link, "a.org")
+    }
+
+    start = if change is :link { at } else { none }
+  }
+
+  var expected = "", done = 0
+  for unit in units {
+    expected.add(unit)
+    for index, link in body.links {
+      if done < link.over.to <= done + unit.char_count() { expected.add(" [{index + 1}]") }
+    }
+
+    done += unit.char_count()
+  }
+
+  expect printed([:story(Story { body })]).cut('\n').0 == expected
+}
