@@ -53,7 +53,27 @@ fn check_exports(recipe: Recipe) {
 
   // Plain text has no bold, and doesn't show where a link starts.
   expect read_plain(message.plain.text)
-    == expected.map(line => recipes.without_bold(line).replace("⟦", ""))
+    == expected.map(line => with_whole_words(recipes.without_bold(line).replace("⟦", "")))
+}
+
+// Moves a link's end that's between two letters or digits along to the end of the word. A recipe
+// has no apostrophes.
+fn with_whole_words(line: Str) -> Text {
+  var shown = "", waiting = "", is_in_address = false, was_in_word = false
+  for character in line.chars {
+    if is_in_address or character == '→' {
+      waiting.push_char(character)
+      is_in_address = character != '⟧'
+      continue
+    }
+
+    is_in_word = character is 'a'..='z' | 'A'..='Z' | '0'..='9' | 'è'
+    if not (was_in_word and is_in_word) { shown.add(replace(edit waiting, "")) }
+    shown.push_char(character)
+    was_in_word = is_in_word
+  }
+
+  shown + waiting
 }
 
 test "both exports say just what was typed" (recipe: Recipe) { check_exports(recipe) }
