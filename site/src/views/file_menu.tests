@@ -1,5 +1,9 @@
 import test_tabs { BrowserTab, css, open_tab, wait }
-import ../helpers { copied_html, row_titles }
+import ../helpers { copied_html, open_row, row_titles }
+import ../rules/blocks { Story }
+import ../rules/prose { Prose }
+import ../rules/rows { Row }
+import ../rules/stretch { Stretch }
 
 with test_tabs
 
@@ -68,4 +72,28 @@ test "a newsletter of a hundred rows is measured, cut at Gmail's limit and rescu
   tab.click("Move it above the cut")
   expect copied_html(tab).first_bytes(102_000).contains("Unsubscribe</a>")
   expect tab.count(css(".alarm")) == 0 and tab.count(css("#cut")) == 1
+}
+
+// A draft of one story, in which "See" is bold and "map" is linked.
+fn story_with_gap(gap: Str) -> Text {
+  text = "One{gap}See the map."
+  end = text.char_count() - 1
+  var body = Prose(text)
+  link = body.add_link(Stretch { from: end - 3, to: end })
+  body.set_address(link, "a.example/map")
+  body.toggle_bold(Stretch { from: end - 11, to: end - 8 })
+
+  var issue = samples.blank()
+  issue.rows.insert(0, Row { body: :single(:story(Story { body })) })
+  json.encode(issue)
+}
+
+test "a story with a carriage return keeps its link when it's typed in" {
+  tab = open_tab("/")
+  open_file(tab, story_with_gap("\r\n"))
+  open_row(tab, "One")
+  tab.press_in("Text", "ctrl+end")
+  tab.press("!")
+  expect tab.texts(css(".sheet .anchor")) == ["map"]
+  expect tab.has_text(css(".sheet"), "See the map.!")
 }
