@@ -97,3 +97,18 @@ test "a story with a carriage return keeps its link when it's typed in" {
   expect tab.texts(css(".sheet .anchor")) == ["map"]
   expect tab.has_text(css(".sheet"), "See the map.!")
 }
+
+test "whatever odd characters a story has, an edit changes just the words that it's made on" {
+  set_time_limit(120s)
+  controls = Text.from_chars(List.filled_by(32, code => Char(u8(code))))
+  gap = each("\r", "\r\n\r\r\n\n\r", controls, "\u{7f}\u{85}\u{a0}\u{2028}\u{feff}\u{ffff}🌱")
+  tab = open_tab("/")
+  open_file(tab, story_with_gap(gap))
+  before = copied_html(tab)
+
+  open_row(tab, "One")
+  tab.press_in("Text", "ctrl+end")
+  for key in ["shift+left", "ctrl+b", "ctrl+end", "!"] { tab.press(key) }
+
+  expect copied_html(tab) == before.replace("map</a>.", "map</a><b>.</b>!")
+}
