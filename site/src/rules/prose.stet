@@ -29,6 +29,16 @@ pub fn Prose.new(text: Str = "") -> Prose { Prose { text } }
 // Some words on one line, which all look the same and lead to the same place.
 pub data Phrase { words: Text, link: Address? = none, is_bold: Bool = false }
 
+// A field can't hold a carriage return, which only a hand-edited draft has. So there it's a space,
+// as it is in both editions, and every other character keeps its position.
+pub fn Prose.without_returns(self) -> Prose {
+  claim result.bold == @bold and result.links == @links
+  claim utf8_chars(result.text.bytes)
+    == utf8_chars(@text.bytes).map(code => if code == '\r' { 32 } else { code })
+
+  Prose { ..self, text: Text.from_chars(@text.char_list().map(it => if it == '\r' { ' ' } else { it })) }
+}
+
 // Takes a field's new text, and keeps the bold and the links on the words that they were on.
 pub fn Prose.retype(edit self, text: Str, typed: Stretch) {
   require typed.to <= text.char_count()

@@ -17,6 +17,7 @@ pub view ProseField(label: Str, content: Prose, on.change: Prose, is_main: Bool 
   var lacks_selection = false
   var typing: Typing? = none
   var replaced: Stretch? = none
+  live shown = content.without_returns()
 
   fn selection() -> Stretch { selection_in("prose-{@id}") }
 
@@ -39,7 +40,7 @@ pub view ProseField(label: Str, content: Prose, on.change: Prose, is_main: Bool 
     (growth, caret) = (text.char_count() - content.text.char_count(), selection().to)
     typed = @replaced.take()?.typed_over(growth, caret) else Stretch { from: caret, to: caret }
 
-    var changed = content
+    var changed = @shown
     changed.retype(text, typed)
     @typing = Typing { prose: changed, typed }
     @lacks_selection = false
@@ -95,10 +96,10 @@ pub view ProseField(label: Str, content: Prose, on.change: Prose, is_main: Bool 
       <button class="ghost small" on.click={add_link()}><Icon name={icons.link}/>"Link"</button>
     </div>
     <div class="layers">
-      <Marks content={content}/>
+      <Marks content={@shown}/>
       <textarea
         id="prose-{@id}"
-        value={content.text}
+        value={@shown.text}
         autofocus={@takes_focus}
         on.pointerdown={@typing = none}
         on.beforeinput={@replaced = about_to_be_replaced()}
