@@ -112,3 +112,17 @@ test "whatever odd characters a story has, an edit changes just the words that i
 
   expect copied_html(tab) == before.replace("map</a>.", "map</a><b>.</b>!")
 }
+
+test "a draft whose next id is the largest number takes new rows, which outlast a reload" {
+  tab = open_tab("/")
+  saved = json.encode(samples.blank())
+  expect saved.contains(`"next_id":2`)
+  open_file(tab, saved.replace(`"next_id":2`, `"next_id":9223372036854775807`))
+  for title in ["April", "May"] {
+    tab.click("Add heading")
+    tab.type("Title", title)
+  }
+
+  tab.reload()
+  expect row_titles(tab) == ["April", "May", "Unsubscribe"]
+}
