@@ -74,6 +74,9 @@ pub fn Columns.with_split(self, split: Split) -> Columns {
 }
 
 pub fn Columns.add(edit self, column: Size, block: Block) -> Int {
+  require column < @stacks.size
+  claim never panics
+
   id = (@stacks.flat_map(stack => stack.map(entry => entry.id)).max() else 0) + 1
   prove every stack in @stacks {
     every entry in stack { entry.id < id }

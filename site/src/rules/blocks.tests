@@ -43,3 +43,14 @@ test "no run of changes loses a block or doubles one" (steps: List<Step>) {
     expect ids(columns).flat_map(stack => stack).sorted() == expected.sorted()
   }
 }
+
+test "saved columns with any ids take more blocks, and can be read again" {
+  id = each(Int.min_value(), -1, 0, Int.max_value() - 2, Int.max_value())
+  var columns = Columns { split: :halves, stacks: [[Entry { id, block: :divider }], []] }
+  for column in [1, 0, 1, 0] {
+    _ = columns.add(column, :divider)
+    expect json.try_decode<Columns>(json.encode(columns)) == columns
+  }
+
+  expect Set.of(ids(columns).flat_map(stack => stack)).size == 5
+}

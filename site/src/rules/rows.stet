@@ -47,6 +47,7 @@ pub fn Rows.unsubscribe_id(self) -> Int {
 // Adds a copy of the row, and returns the copy's id. A second unsubscribe row is refused.
 pub fn Rows.insert(edit self, position: Size, row: Row) -> ignorable Int? {
   require position <= @all.size
+  claim never panics
   claim (result is none) == row.is_unsubscribe()
   claim if result is some(id) {
     @all == (old @all)[..position] + [Row { ..row, id }] + (old @all)[position..]

@@ -27,3 +27,14 @@ test "saved rows that have lost their unsubscribe block aren't read" {
   expect json.try_decode<Rows>(json.encode(rows)) == rows
   expect json.try_decode<Rows>(`{"all":[],"next_id":2}`) is none
 }
+
+test "saved rows with any ids take more, and can be read again" {
+  id = each(Int.min_value(), -1, 0, Int.max_value() - 3, Int.max_value() - 1)
+  var rows = Rows { all: [Row { id, body: :unsubscribe(Unsubscribe {}) }], next_id: id + 1 }
+  for _ in 0..4 {
+    rows.insert(0, divider)
+    expect json.try_decode<Rows>(json.encode(rows)) == rows
+  }
+
+  expect Set.of(ids(rows)).size == 5
+}
