@@ -1,5 +1,6 @@
 // The things that a newsletter is made of, as they were typed.
 import json { Json }
+import ./ids { lowest_unused }
 import ./prose { Prose }
 
 // A label is a small line above a title, such as a date.
@@ -77,9 +78,10 @@ pub fn Columns.add(edit self, column: Size, block: Block) -> Int {
   require column < @stacks.size
   claim never panics
 
-  id = (@stacks.flat_map(stack => stack.map(entry => entry.id)).max() else 0) + 1
+  taken = @stacks.flat_map(stack => stack.map(entry => entry.id))
+  id = (taken.max() else 0).checked_add(1) else lowest_unused(taken)
   prove every stack in @stacks {
-    every entry in stack { entry.id < id }
+    every entry in stack { entry.id != id }
   }
 
   @stacks[column].push(Entry { id, block })

@@ -1,6 +1,7 @@
 // A newsletter's rows, from top to bottom.
 import json { Json }
 import ./blocks { Block, Columns, Unsubscribe }
+import ./ids { lowest_unused }
 
 pub table Tone | label: Str {
   plain        | "White"
@@ -54,9 +55,10 @@ pub fn Rows.insert(edit self, position: Size, row: Row) -> ignorable Int? {
   }
 
   if row.is_unsubscribe() { return none }
-  id = @next_id
+  has_room = @next_id < Int.max_value()
+  id = if has_room { @next_id } else { lowest_unused(@all.map(it => it.id)) }
   @all.insert(position, Row { ..row, id })
-  @next_id += 1
+  if has_room { @next_id += 1 }
   id
 }
 
