@@ -1,5 +1,5 @@
 import test_tabs { BrowserTab, css, open_tab }
-import ../helpers { plain_text }
+import ../helpers { copied_html, copied_plain, plain_text }
 
 with test_tabs
 
@@ -70,4 +70,46 @@ test "Bold works on a selection that starts inside a link" {
   select(tab, 3, 5)
   tab.press("ctrl+b")
   expect tab.texts(css(".sheet b")) == ["Saturday, March 13"]
+}
+
+// In a blank newsletter, a story has "See" in bold and a link on "map".
+fn with_two_sentences() -> BrowserTab {
+  tab = open_tab("/")
+  for control in ["File", "Start a blank newsletter", "Replace", "Add story"] { tab.click(control) }
+  tab.type("Text", "See the map. Bring gloves. ")
+  select(tab, 0, 3)
+  tab.press("ctrl+b")
+  select(tab, 8, 11)
+  tab.press("ctrl+k")
+  tab.type("Link on “map”", "a.example/map")
+  tab
+}
+
+test "a sentence that's moved keeps its link and its bold, and takes two steps to undo" {
+  tab = with_two_sentences()
+  before = copied_html(tab)
+  select(tab, 0, 13)
+  for key in ["ctrl+x", "end", "ctrl+v"] { tab.press(key) }
+
+  expect copied_plain(tab)
+    == "Bring gloves. See the map [1]. \n\nUnsubscribe\n\n[1] https://a.example/map\n"
+  expect copied_html(tab).contains("Bring gloves. <b>See</b> the <a href")
+
+  tab.click("Undo")
+  expect tab.value("Text") == "Bring gloves. "
+  tab.click("Undo")
+  expect copied_html(tab) == before
+}
+
+test "part of a link is copied to another field with its address, but other text has none" {
+  tab = with_two_sentences()
+  select(tab, 8, 10)
+  tab.press("ctrl+c")
+  tab.click("Add list")
+  tab.press("ctrl+v")
+  tab.click("Add list")
+  tab.paste("One item to a line", "mat")
+  expect plain_text(tab)
+    == "See the map [1]. Bring gloves. * ma [2] * mat Unsubscribe "
+      + "[1] https://a.example/map [2] https://a.example/map"
 }
