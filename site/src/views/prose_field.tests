@@ -1,5 +1,5 @@
 import test_tabs { BrowserTab, css, open_tab }
-import ../helpers { copied_html, copied_plain, plain_text }
+import ../helpers { copied_html, copied_plain, open_row, plain_text }
 
 with test_tabs
 
@@ -112,4 +112,48 @@ test "part of a link is copied to another field with its address, but other text
   expect plain_text(tab)
     == "See the map [1]. Bring gloves. * ma [2] * mat Unsubscribe "
       + "[1] https://a.example/map [2] https://a.example/map"
+}
+
+fn links_shown(tab: BrowserTab) -> List<Text> { tab.texts(css(".sheet .open .anchor")) }
+
+fn bold_shown(tab: BrowserTab) -> List<Text> { tab.texts(css(".sheet .open b")) }
+
+test "whatever is cut, pasting it back restores the message" {
+  set_time_limit(120s)
+  tab = with_a_link()
+  before = copied_html(tab)
+  edges = [0, 2, 3, 4, 5, 7]
+  for index, from in edges {
+    for to in edges[index + 1..] {
+      select(tab, from, to)
+      for key in ["ctrl+x", "ctrl+v"] { tab.press(key) }
+
+      expect copied_html(tab) == before
+    }
+  }
+}
+
+test "words keep their link and bold as they're moved through each field that can have those" {
+  set_time_limit(120s)
+  tab = with_a_link()
+  var field = "Text"
+  for (row, block, next_field) in [
+    ("Work party", "Pond day", "Text"),
+    ("To do this month", "Sow peas and broad beans", "One item to a line"),
+    ("Unsubscribe block", "", "Why they get this"),
+    ("The seed swap is back", "", "Text"),
+  ] {
+    tab.press_in(field, "ctrl+end")
+    for _ in 0..7 { tab.press("shift+left") }
+    tab.press("ctrl+x")
+    expect not links_shown(tab).has("map")
+
+    open_row(tab, row)
+    if not block.is_empty() { tab.click(block) }
+    field = next_field
+    tab.press_in(field, "ctrl+end")
+    tab.press("ctrl+v")
+    expect links_shown(tab).has("map") and bold_shown(tab).has("map")
+    expect tab.attribute(css(".sheet .anchor", text: "map"), "title") == "https://a.org"
+  }
 }
