@@ -5,6 +5,8 @@ import ./address { Address }
 import ./letters { Letter }
 import ./stretch { Edit, Stretch, drift }
 
+part pasting
+
 // The address is kept as it's typed, which may be only half of one.
 pub data Link { over: Stretch, address: Text = "" }
 
@@ -36,7 +38,10 @@ pub fn Prose.without_returns(self) -> Prose {
   claim utf8_chars(result.text.bytes)
     == utf8_chars(@text.bytes).map(code => if code == '\r' { 32 } else { code })
 
-  Prose { ..self, text: Text.from_chars(@text.char_list().map(it => if it == '\r' { ' ' } else { it })) }
+  Prose {
+    ..self,
+    text: Text.from_chars(@text.char_list().map(it => if it == '\r' { ' ' } else { it })),
+  }
 }
 
 // Takes a field's new text, and keeps the bold and the links on the words that they were on.
@@ -113,10 +118,18 @@ pub fn Prose.toggle_bold(edit self, selection: Stretch) {
       or any link in @links { link.over.has(position) and link.over.overlaps(selection) }
   }
 
-  words = @with_whole_links(selection)
-  was_bold = @looks_bold_at(selection.from)
+  @set_weight(@with_whole_links(selection), not @looks_bold_at(selection.from))
+}
+
+fn Prose.set_weight(edit self, words: Stretch, is_bold: Bool) {
+  proved require words.is_inside(@text)
+  claim @text == old @text and @links == old @links
+  claim every at: Int {
+    @is_bold_at(at) == if words.has(at) { is_bold } else { (old self).is_bold_at(at) }
+  }
+
   @bold = @bold.flat_map(part => part.without(words))
-  if not was_bold { @bold.push(words) }
+  if is_bold { @bold.push(words) }
 }
 
 // Links the selection, in place of any links that it touches. Returns the new link's index.

@@ -105,3 +105,76 @@ test "a saved text is read only if its links are apart, and in order" {
   expect not is_read([], [(0, 6), (2, 3)])
   expect not is_read([], [(3, 6), (0, 3)])
 }
+
+fn pasted(take prose: Prose, over: Stretch, copied: Prose) -> Prose {
+  text = prose.words_in(Stretch { from: 0, to: over.from })
+    + copied.text
+    + prose.words_in(Stretch { from: over.to, to: prose.text.char_count() })
+  prose.retype(text, Stretch { from: over.from, to: over.from + copied.text.char_count() })
+  prose.mark_pasted(over.from, copied)
+  prose
+}
+
+fn links_of(prose: Prose) -> List<Text> {
+  prose.links.map(link => "{prose.words_in(link.over)}→{link.address}")
+}
+
+fn map_linked_to(address: Str) -> Prose {
+  Prose { text: "(map)", links: [Link { over: Stretch { from: 1, to: 4 }, address }] }
+}
+
+test "inside a link, pasted words keep their own link, and the rest join that one" {
+  middle = Stretch { from: 9, to: 9 }
+  expect links_of(pasted(invitation(), middle, map_linked_to("a.org")))
+    == ["he(→example.org", "map→a.org", ")re→example.org"]
+  expect links_of(pasted(invitation(), middle, map_linked_to("example.org")))
+    == ["he(map)re→example.org"]
+}
+
+test "a link that's pasted over all of another takes its place" {
+  copied = map_linked_to("a.org").excerpt(Stretch { from: 1, to: 4 })
+  expect links_of(pasted(invitation(), Stretch { from: 7, to: 11 }, copied)) == ["map→a.org"]
+}
+
+test "a link that a paste splits keeps its weight" {
+  var copied = map_linked_to("a.org")
+  copied.toggle_bold(Stretch { from: 0, to: 5 })
+  expect bold_words(pasted(invitation(), Stretch { from: 9, to: 9 }, copied)) == ["map"]
+}
+
+type Place = Size where it <= 8
+type Marking = bold(Place, Place) | link(Place, Place)
+
+test "however a text is marked, cutting words and putting them back changes no phrase" (
+  markings: List<Marking>,
+  one_end: Place,
+  other_end: Place,
+) {
+  var prose = Prose("aa🌱a aab")
+  for count, marking in markings {
+    match marking {
+      :bold(from, to) if from < to => prose.toggle_bold(Stretch { from, to })
+      :link(from, to) if from < to => {
+        link = prose.add_link(Stretch { from, to })
+        prose.set_address(link, "a.org/{count}")
+      }
+      else => {}
+    }
+  }
+
+  (from, to) = (min(one_end, other_end), max(one_end, other_end))
+  if from < to { check_put_back(prose, from, to) }
+}
+
+test "nor does it when the link was made on partly bold words" {
+  prose = Prose { ..invitation(), bold: [Stretch { from: each(7, 8), to: each(9, 13) }] }
+  check_put_back(prose, each(7, 9), each(10, 12))
+}
+
+fn check_put_back(prose: Prose, from: Size, to: Size) {
+  var cut = copy prose
+  (characters, caret) = (prose.text.char_list(), Stretch { from, to: from })
+  cut.even_out_links()
+  cut.retype(Text.from_chars(characters[..from] + characters[to..]), caret)
+  expect pasted(cut, caret, prose.excerpt(Stretch { from, to })).lines() == prose.lines()
+}

@@ -12,6 +12,15 @@ pub fn Stretch.is_inside(self, text: Str) -> Bool { @from < @to <= text.char_cou
 
 pub fn Stretch.overlaps(self, other: Stretch) -> Bool { @from < other.to and other.from < @to }
 
+pub fn Stretch.moved(self, shift: Int) -> Stretch {
+  Stretch { from: @from + shift, to: @to + shift }
+}
+
+pub fn Stretch.within(self, bounds: Stretch) -> Stretch? {
+  shared = Stretch { from: max(@from, bounds.from), to: min(@to, bounds.to) }
+  if shared.is_empty() { none } else { shared }
+}
+
 pub fn Stretch.without(self, hole: Stretch) -> List<Stretch> {
   before = Stretch { from: @from, to: min(@to, hole.from) }
   after = Stretch { from: max(@from, hole.to), to: @to }
@@ -112,7 +121,7 @@ pub fn Stretch.after(self, change: Edit) -> Stretch? {
 
   added_end = removed.from + change.added_count
   shift = added_end - removed.to
-  if @from >= removed.to { return Stretch { from: @from + shift, to: @to + shift } }
+  if @from >= removed.to { return @moved(shift) }
 
   moved = Stretch {
     from: if @from <= removed.from { @from } else { added_end },

@@ -11,12 +11,17 @@ import ./fields { AddressField }
 // What's been typed since the caret was last moved, and the text as that left it.
 data Typing { prose: Prose, typed: Stretch }
 
+// The words that were last cut or copied from any of these fields. The clipboard has only their
+// letters.
+var last_copied: Prose? = none
+
 pub view ProseField(label: Str, content: Prose, on.change: Prose, is_main: Bool = false) {
   var id = page.uuid()
   var takes_focus = is_main and content.text.is_empty()
   var lacks_selection = false
   var typing: Typing? = none
   var replaced: Stretch? = none
+  var paste_start: Size? = none
   live shown = content.without_returns()
 
   fn selection() -> Stretch { selection_in("prose-{@id}") }
@@ -36,13 +41,34 @@ pub view ProseField(label: Str, content: Prose, on.change: Prose, is_main: Bool 
     if goes_on { latest.typed } else { selected }
   }
 
-  fn retype(text: Str) {
+  fn remember_selection() {
+    selected = selection()
+    if not selected.is_empty() { @last_copied = @shown.excerpt(selected) }
+  }
+
+  fn before_paste(text: Str) {
+    @replaced = about_to_be_replaced()
+    if not text.is_empty() { @paste_start = selection().from }
+  }
+
+  fn retype(text: Str, is_cut: Bool) {
     (growth, caret) = (text.char_count() - content.text.char_count(), selection().to)
     typed = @replaced.take()?.typed_over(growth, caret) else Stretch { from: caret, to: caret }
 
-    var changed = @shown
+    var changed = copy @shown
+    if is_cut { changed.even_out_links() }
     changed.retype(text, typed)
     @typing = Typing { prose: changed, typed }
+    if @paste_start.take() is some(start)
+        and @last_copied is some(copied)
+        and changed.words_in(Stretch { from: start, to: caret }) == copied.text {
+      changed.mark_pasted(start, copied)
+      draft.end_burst()
+
+      // If the next key counted as typing these words again, they'd lose what they brought.
+      if copied != Prose(copied.text) { @typing = none }
+    }
+
     @lacks_selection = false
     on.change(changed)
   }
@@ -103,8 +129,10 @@ pub view ProseField(label: Str, content: Prose, on.change: Prose, is_main: Bool 
         autofocus={@takes_focus}
         on.pointerdown={@typing = none}
         on.beforeinput={@replaced = about_to_be_replaced()}
-        on.paste={@replaced = about_to_be_replaced()}
-        on.input={retype(value)}
+        on.copy={remember_selection()}
+        on.cut={remember_selection()}
+        on.paste={before_paste(event.text)}
+        on.input={retype(value, event.input_type == "deleteByCut")}
         on.keydown={press(event)}
       ></textarea>
     </div>

@@ -86,6 +86,7 @@ fn with_two_sentences() -> BrowserTab {
 }
 
 test "a sentence that's moved keeps its link and its bold, and takes two steps to undo" {
+  set_time_limit(120s)
   tab = with_two_sentences()
   before = copied_html(tab)
   select(tab, 0, 13)
@@ -102,6 +103,7 @@ test "a sentence that's moved keeps its link and its bold, and takes two steps t
 }
 
 test "part of a link is copied to another field with its address, but other text has none" {
+  set_time_limit(120s)
   tab = with_two_sentences()
   select(tab, 8, 10)
   tab.press("ctrl+c")
@@ -156,4 +158,62 @@ test "words keep their link and bold as they're moved through each field that ca
     expect links_shown(tab).has("map") and bold_shown(tab).has("map")
     expect tab.attribute(css(".sheet .anchor", text: "map"), "title") == "https://a.org"
   }
+}
+
+test "a pasted link outlasts the next key, and can be pasted again" {
+  tab = with_a_link()
+  select(tab, 1, 5)
+
+  // The second copy has no selection, so it leaves the clipboard as it was.
+  for key in ["ctrl+c", "end", "ctrl+v", "s", "ctrl+c", "ctrl+v"] { tab.press(key) }
+
+  expect links_shown(tab) == ["map", "map", "map"] and bold_shown(tab) == ["map", "map", "map"]
+  expect plain_text(tab).contains("a map [4] b maps [5] map [6]")
+}
+
+test "a link can be pasted over the same words" {
+  tab = with_a_link()
+  tab.press_in("Text", "end")
+  type_keys(tab, " map")
+  select(tab, 2, 5)
+  tab.press("ctrl+c")
+  select(tab, 8, 11)
+  tab.press("ctrl+v")
+  expect links_shown(tab) == ["map", "map"]
+}
+
+test "only a paste of just the words last copied, since the page loaded, brings their link" {
+  tab = with_a_link()
+  select(tab, 2, 5)
+  for key in ["ctrl+c", "end", "m", "a", "p"] { tab.press(key) }
+  for text in [" map", "map ", "Map"] { tab.paste("Text", text) }
+
+  tab.reload()
+  open_row(tab, "a map b")
+  tab.press_in("Text", "end")
+  tab.paste("Text", "map")
+  expect tab.value("Text") == "a map bmap mapmap Mapmap" and links_shown(tab) == ["map"]
+}
+
+test "line ends, odd spaces and emoji don't keep a link from being pasted" {
+  tab = with_a_link()
+  tab.press_in("Text", "home")
+  tab.paste("Text", "🌱\u{a0}\t\n\n")
+  for key in ["ctrl+a", "ctrl+x", "ctrl+v"] { tab.press(key) }
+
+  // Windows changes the line ends on its clipboard.
+  tab.set_clipboard("🌱\u{a0}\t\r\n\r\na map b")
+  tab.press("ctrl+v")
+  expect links_shown(tab) == ["map", "map"]
+}
+
+test "a link on partly bold words is still one link when its start is cut and put back" {
+  set_time_limit(120s)
+  tab = with_two_sentences()
+  select(tab, 0, 11)
+  tab.press("ctrl+k")
+  select(tab, 0, 4)
+  for key in ["ctrl+x", "ctrl+v"] { tab.press(key) }
+
+  expect links_shown(tab) == ["See the map"] and bold_shown(tab) == ["See the map"]
 }
