@@ -10,7 +10,7 @@ import ./draft
 import ./views/preview { Preview }
 import ./views/row_list { RowList }
 import ./views/top_bar { TopBar }
-import ./views/warnings { UnsubscribeWarning }
+import ./views/warnings { UnsubscribeWarnings }
 
 const config = site.Config { base: "./" }
 
@@ -66,7 +66,7 @@ view OneAtATime() {
   <tabs.Panel id="sides" class="showing">
     match draft.side {
       :write => {
-        <UnsubscribeWarning/>
+        <UnsubscribeWarnings/>
         <RowList/>
       }
       :preview => <Preview/>

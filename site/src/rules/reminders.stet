@@ -4,7 +4,8 @@ import ./address { Address }
 import ./blocks { Block }
 import ./items
 import ./prose { Prose }
-import ./rows { Row }
+import ./rows { Row, Rows }
+import ./typed
 
 pub table Reminder | text: Str {
   no_way_out       | "The unsubscribe link needs an address."
@@ -13,6 +14,22 @@ pub table Reminder | text: Str {
   unlinked         | "A link or a button has no address that works."
   wordless_link    | "A link has no words to click on."
   false_footnote   | "A number in square brackets will look like a footnote in the plain text."
+}
+
+// Whether the unsubscribe link has no usable address, which calls for more than a note.
+pub fn lacks_way_out(rows: Rows) -> Bool {
+  claim result == any row in rows.all {
+    row.body is :unsubscribe(block) and Address.read(block.address) is none
+  }
+
+  // If there's no warning, a reader has something to click on in that row.
+  claim result
+    or any letter in typed.in_row(rows.all[rows.unsubscribe_position()]) { letter.link is not none }
+
+  row = rows.all[rows.unsubscribe_position()]
+  :unsubscribe(way_out) = row.body else panic("that's the unsubscribe row")
+  proof typed.unsubscribe_is_linked(way_out)
+  Address.read(way_out.address) is none
 }
 
 // The most pressing one, if there are several.

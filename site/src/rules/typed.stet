@@ -38,6 +38,19 @@ pub spec fn in_unsubscribe(block: Unsubscribe) -> List<Letter> {
   in_prose(block.reason) + if label.size == 0 { in_field("Unsubscribe", link) } else { label }
 }
 
+pub proof fn unsubscribe_is_linked(block: Unsubscribe) {
+  spec link = Address.read(block.address)
+  claim link is none or any letter in in_unsubscribe(block) { letter.link is not none }
+
+  field_is_linked(block.label, link)
+  field_is_linked("Unsubscribe", link)
+  prove in_field("Unsubscribe", link).size > 0
+}
+
+proof fn field_is_linked(text: Str, link: Address?) {
+  claim in_field(text, link).size == 0 or any letter in in_field(text, link) { letter.link == link }
+}
+
 // A field of one line loses the spaces at its ends.
 pub spec fn in_field(text: Str, link: Address?) -> List<Letter> {
   unless_blank(spelled(text.trim(), link).map(shown))

@@ -7,7 +7,7 @@ import ../rules/styles
 import ./cut_mark { CutMark }
 import ./gauge { Gauge }
 import ./sheet { Sheet }
-import ./warnings { UnsubscribeWarning }
+import ./warnings { UnsubscribeWarnings }
 
 table Form | label: Str {
   wide     | "Wide"
@@ -31,7 +31,7 @@ fn show(form: Form) {
 pub view Preview() {
   <section class="preview" aria-label="Preview">
     <Gauge/>
-    <UnsubscribeWarning/>
+    <UnsubscribeWarnings/>
     <tabs.Tabs
       id="forms"
       aria-label="Preview as"

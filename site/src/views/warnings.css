@@ -9,5 +9,6 @@
   color: #fff;
 }
 
+.alarm + .alarm { border-top: 1px solid #fff }
 .alarm p { flex: 1 1 240px; margin: 0 }
 .alarm button { background: #fff; color: #8f2a19 }

@@ -3,8 +3,29 @@ import icons { Icon }
 import widgets/toasts
 import ../draft
 import ../rules/budget
+import ../rules/reminders
 
-pub view UnsubscribeWarning() {
+pub view UnsubscribeWarnings() {
+  <AddressWarning/>
+  <LimitWarning/>
+}
+
+view AddressWarning() {
+  if reminders.lacks_way_out(draft.current.rows) {
+    <div class="alarm" role="alert">
+      <Icon name={icons.triangle_alert}/>
+      <p>
+        <strong>"The unsubscribe link has no usable address. "</strong>
+        "Readers will have no way out."
+      </p>
+      <button class="small" on.click={draft.open(draft.current.rows.unsubscribe_id())}>
+        "Open its row"
+      </button>
+    </div>
+  }
+}
+
+view LimitWarning() {
   live limit = draft.current.limit
   live id = draft.current.rows.unsubscribe_id()
 

@@ -53,3 +53,31 @@ test "the warning also shows when only the plain edition loses the link" {
   expect end_of(unsubscribe_ending, copied_html(tab)) <= 1000
   expect tab.has_text(css(".alarm"), "The HTML keeps it, but the plain text is cut short")
 }
+
+const address_field = "Address, or a merge tag such as *|UNSUB|*"
+const no_address = "The unsubscribe link has no usable address."
+const past_limit = "The unsubscribe block falls past the limit."
+
+test "an unsubscribe link with no usable address has a warning of its own" {
+  tab = open_tab("/")
+  open_row(tab, "Unsubscribe block")
+  tab.type(address_field, each("", "*|UNSUB"))
+  open_row(tab, "The Watering Can")
+  expect tab.texts(css(".alarm strong")) == [no_address]
+  expect copied_html(tab).contains(">Unsubscribe</p>")
+
+  tab.click("Open its row")
+  set_limit(tab, 1000)
+  expect tab.texts(css(".alarm strong")) == [no_address, past_limit]
+  tab.type(address_field, "*|UNSUB|*")
+  expect tab.texts(css(".alarm strong")) == [past_limit]
+}
+
+test "on a phone, that warning shows on both sides, and its button turns to the row" {
+  tab = open_tab("/")
+  tab.resize(390, 800)
+  for control in ["File", "Start a blank newsletter", "Replace"] { tab.click(control) }
+  tab.click(css("[role=tab]", text: "Preview"))
+  tab.click("Open its row")
+  expect tab.is_visible(address_field) and tab.texts(css(".alarm strong")) == [no_address]
+}
