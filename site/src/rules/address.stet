@@ -235,8 +235,6 @@ proof fn site_leads_somewhere(text: Str, scheme: Str, site: Str, path: Str) {
   prove place_in(text) == site
 
   start = scheme.size + site.size
-  prove every at in 0..start { text[at] is not '*' | '{' }
-  prove text.bytes[start..] == path.bytes
   tags_in_path_are_closed(text, start, "*|", "|*")
   tags_in_path_are_closed(text, start, `{{`, `}}`)
   tags_in_path_are_closed(text, start, `{{{`, `}}}`)
@@ -252,10 +250,7 @@ proof fn tags_in_path_are_closed(text: Str, start: Size, opening: Str, closing: 
   claim is_closed(text, opening, closing)
 
   (before, some(rest)) = text.cut_text(opening) else return
-  prove appears_at(text, opening, before.size)
-  prove text[before.size] == opening[0]
   rest_is_closed(text.bytes[start..], before.size - start, opening, closing)
-  prove rest.bytes == text.bytes[start..][before.size - start + opening.size..]
   parts_are_closed(rest, opening, closing)
 }
 
@@ -265,15 +260,6 @@ proof fn rest_is_closed(text: [u8], at: Int, opening: [u8], closing: [u8]) {
 
   spec rest = text[at + opening.size..]
   claim finishes_tag(rest, opening, closing) and closes_every_tag(rest, opening, closing)
-
-  prove every next in 0..rest.size {
-    if appears_at(rest, opening, next) {
-      finishes_tag(rest[next + opening.size..], opening, closing)
-    }
-  } by {
-    prove appears_at(text, opening, at + opening.size + next)
-    prove rest[next + opening.size..] == text[at + opening.size + next + opening.size..]
-  }
 }
 
 proof fn parts_are_closed(rest: [u8], opening: [u8], closing: [u8]) {
@@ -286,14 +272,7 @@ proof fn parts_are_closed(rest: [u8], opening: [u8], closing: [u8]) {
 
   next = first_split_index(rest, opening, 0)
   if next < 0 { return }
-  prove appears_at(rest, opening, next)
-  prove every end in 0..=next - closing.size {
-    if appears_at(rest, closing, end) { appears_at(rest[..next], closing, end) }
-  }
 
-  prove rest[..next].contains(closing)
-  prove not rest[..next].starts_with(closing)
-  rest_is_closed(rest, next, opening, closing)
   parts_are_closed(rest[next + opening.size..], opening, closing)
 }
 

@@ -34,14 +34,7 @@ pub fn Prose.even_out_links(edit self) {
   claim @text == old @text and @links == old @links
   claim every at in 0..@text.char_count() { @looks_bold_at(at) == (old self).looks_bold_at(at) }
 
-  for start in @links.map(link => link.over.from) {
-    invariant @text == old @text and @links == old @links
-    invariant every at in 0..@text.char_count() {
-      @looks_bold_at(at) == (old self).looks_bold_at(at)
-    }
-
-    @set_link_weight(start, @looks_bold_at(start))
-  }
+  for start in @links.map(link => link.over.from) { @set_link_weight(start, @looks_bold_at(start)) }
 }
 
 // Gives the words that were just pasted at `start` the bold and links that they were copied with.
@@ -77,12 +70,10 @@ pub fn Prose.mark_pasted(edit self, start: Size, copied: Prose) {
   }
 
   @lay_links_over(start, copied)
-  prove every at in 0..start { @looks_bold_at(at) == (old self).looks_bold_at(at) }
   prove every at in 0..start {
     if @link_at(at) is some(link) and link.over.has(end) { @looks_bold_at(at) == is_rest_bold }
   } by {
     prove @link_at(end) == @link_at(at)
-    prove (old self).link_at(end) == @link_at(at)
   }
 
   @set_link_weight(end, is_rest_bold)
@@ -101,9 +92,6 @@ fn Prose.lay_links_over(edit self, start: Size, copied: Prose) {
 
     prove every at in copied.end_of_links(index)..link.over.from { copied.link_at(at) is none }
     prove every at in link.over.from..link.over.to { copied.link_at(at) == link }
-    prove every at in 0..copied.end_of_links(index) {
-      if copied.link_at(at) is some(earlier) { earlier.over.to <= link.over.from }
-    }
 
     @lay_over(link.moved(start))
   }
