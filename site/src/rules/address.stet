@@ -225,7 +225,7 @@ pub proof fn accepts_site(typed: Str, site: Str, path: Str) {
   site_leads_somewhere(completed(text), "https://", site, path)
 }
 
-proof fn site_leads_somewhere(text: Str, scheme: Str, site: Str, path: Str) {
+pub proof fn site_leads_somewhere(text: Str, scheme: Str, site: Str, path: Str) {
   require text == "{scheme}{site}{path}" and scheme is "https://" | "http://"
   require is_domain(site) and is_path(path)
   claim leads_somewhere(text)
@@ -299,7 +299,7 @@ pub proof fn accepts_mailbox(typed: Str, person: Str, site: Str) {
   mailbox_leads_somewhere(completed(text), person, site)
 }
 
-proof fn mailbox_leads_somewhere(text: Str, person: Str, site: Str) {
+pub proof fn mailbox_leads_somewhere(text: Str, person: Str, site: Str) {
   require text == "mailto:{person}@{site}" and is_ordinary_person(person) and is_domain(site)
   claim leads_somewhere(text)
 

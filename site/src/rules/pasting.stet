@@ -53,11 +53,12 @@ pub fn Prose.mark_pasted(edit self, start: Size, copied: Prose) {
       }
   }
 
-  // Bold words stay bold, unless they land in a link, and the words around them keep their weight.
+  // Bold words stay bold, unless they land in a link.
   claim every at in start..pasted_end {
     if copied.looks_bold_at(at - start) and (old self).address_at(at) is none { @looks_bold_at(at) }
   }
 
+  // The words around them keep their weight.
   claim every at in 0..@text.char_count() {
     start <= at < pasted_end or @looks_bold_at(at) == (old self).looks_bold_at(at)
   }
