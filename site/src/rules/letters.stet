@@ -61,3 +61,10 @@ pub proof fn stays_on_its_line(typed: [Letter], more: [Letter]) {
 
   if more.size > 0 { stays_on_its_line(typed, more[..more.size - 1]) }
 }
+
+pub proof fn ascii_is_a_byte(text: [u8], ascii: Ascii) {
+  decreases text.size
+  claim text.has(ascii) or every code in utf8_chars(text) { code != ascii }
+
+  if text.size > 0 and utf8_whole(text, 0) { ascii_is_a_byte(text[utf8_width(text[0])..], ascii) }
+}

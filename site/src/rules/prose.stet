@@ -38,6 +38,9 @@ pub fn Prose.without_returns(self) -> Prose {
   claim utf8_chars(result.text.bytes)
     == utf8_chars(@text.bytes).map(code => if code == '\r' { 32 } else { code })
 
+  proof letters.ascii_is_a_byte(@text.bytes, '\r')
+  if not @text.has('\r') { return self }
+
   Prose {
     ..self,
     text: Text.from_chars(@text.char_list().map(it => if it == '\r' { ' ' } else { it })),
