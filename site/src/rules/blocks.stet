@@ -10,6 +10,21 @@ pub data Quote { words: Text = "", speaker: Text = "" }
 pub data Button { label: Text = "", address: Text = "" }
 pub data Unsubscribe { reason: Prose = Prose(), label: Text = "", address: Text = "" }
 
+// How much a picture takes of the width that text has.
+pub table Width | label: Str | percent: Int {
+  full          | "Full"     | 100
+  half          | "Half"     | 50
+  quarter       | "Quarter"  | 25
+}
+
+pub data Picture {
+  address: Text = "",
+  description: Text = "",
+  link: Text = "",
+  caption: Prose = Prose(),
+  width: Width = :full,
+}
+
 pub type Block =
   | heading(Heading)
   | story(Story)
@@ -17,6 +32,7 @@ pub type Block =
   | quote(Quote)
   | button(Button)
   | divider
+  | picture(Picture)
 
 // A block in a column. Its id is unique within its row.
 pub data Entry { key id: Int, block: Block }

@@ -1,7 +1,7 @@
 // What a row says, line by line. Both editions are written from these items, and neither of them
 // looks inside a block.
 import ./address { Address }
-import ./blocks { Block, Entry, Unsubscribe }
+import ./blocks { Block, Entry, Picture, Unsubscribe }
 import ./letters { Letter }
 import ./prose { Phrase, Prose, said_in }
 import ./rows { Row, Tone }
@@ -90,7 +90,22 @@ pub fn block_items(block: Block) -> List<Item> {
     :quote(quote) => lines(:quotation, Prose(quote.words)) + line(:label, quote.speaker)
     :button(button) => line(:button, button.label, button.address)
     :divider => [Item { role: :rule }]
+    :picture(picture) => description_items(picture) + caption_items(picture.caption)
   }
+}
+
+pub fn description_items(picture: Picture) -> List<Item> {
+  claim letters_of(said_by(result))
+    == typed.in_field(picture.description, Address.read(picture.link))
+
+  line(:paragraph, picture.description, picture.link)
+}
+
+fn caption_items(caption: Prose) -> List<Item> {
+  claim letters_of(said_by(result)) == typed.in_prose(caption)
+
+  all = lines(:small_print, caption)
+  if all.is_empty() { [] } else { [Item { ..all[0], is_tight: true }] + all[1..] }
 }
 
 // Blanking the link's words mustn't take away the reader's way out.

@@ -1,4 +1,4 @@
-import ./blocks { Block, Button, Columns, Heading, Story }
+import ./blocks { Block, Button, Columns, Heading, Picture, Story }
 
 fn outline(row: Row) -> List<Text> {
   items = band_of(row).columns.flat_map(column => column.items())
@@ -31,4 +31,14 @@ test "a blank block says nothing, unless it's the unsubscribe block" {
   expect outline(Row { body: :single(:button(Button { address: "example.org" })) }) == []
   expect outline(Row { body: :unsubscribe(Unsubscribe { label: " " }) })
     == ["small_print: Unsubscribe"]
+}
+
+test "a caption starts right under the description, and has lines as a story does" {
+  picture = Picture { description: " Our\tshed ", caption: Prose("\n\nOne\nTwo\n\nThree") }
+  expect outline(Row { body: :single(:picture(picture)) }) == [
+    "paragraph: Our shed",
+    "tight small_print: One",
+    "tight small_print: Two",
+    "small_print: Three",
+  ]
 }

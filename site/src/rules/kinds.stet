@@ -1,5 +1,5 @@
 // How rows and blocks are named in the editor, and what a new one starts as.
-import ./blocks { Block, Button, Columns, Heading, Quote, Story }
+import ./blocks { Block, Button, Columns, Heading, Picture, Quote, Story }
 import ./items { Item }
 import ./prose { Prose }
 import ./rows { Body, Row }
@@ -7,6 +7,7 @@ import ./rows { Body, Row }
 pub table Kind | label: Str {
   heading      | "Heading"
   story        | "Story"
+  picture      | "Picture"
   button       | "Button"
   list         | "List"
   quote        | "Quote"
@@ -19,6 +20,7 @@ pub fn blank_block(kind: Kind) -> Block {
   match kind {
     :heading => :heading(Heading {})
     :story => :story(Story {})
+    :picture => :picture(Picture {})
     :button => :button(Button {})
     :list => :list(Prose())
     :quote => :quote(Quote {})
@@ -32,6 +34,7 @@ pub fn kind_of(block: Block) -> Kind {
   match block {
     :heading(_) => :heading
     :story(_) => :story
+    :picture(_) => :picture
     :button(_) => :button
     :list(_) => :list
     :quote(_) => :quote

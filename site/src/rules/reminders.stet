@@ -1,16 +1,19 @@
 // Things in a row that the writer would want to fix before sending.
 import unicode
 import ./address { Address }
-import ./blocks { Block }
+import ./blocks { Block, Picture }
 import ./items
 import ./prose { Prose }
 import ./rows { Row, Rows }
+import ./source { Source }
 import ./typed
 
 pub table Reminder | text: Str {
   no_way_out       | "The unsubscribe link needs an address."
   empty            | "There’s nothing in this row yet."
   wordless_button  | "A button has no words, so it’s left out."
+  no_picture       | "A picture has no address that works, so it’s left out."
+  undescribed      | "A picture has no description, so it’s only decoration, and has no link."
   unlinked         | "A link or a button has no address that works."
   wordless_link    | "A link has no words to click on."
   false_footnote   | "A number in square brackets will look like a footnote in the plain text."
@@ -60,7 +63,15 @@ fn for_block(block: Block) -> Reminder? {
     :button(_) if items.block_items(block).is_empty() => :wordless_button
     :button(button) if Address.read(button.address) is none => :unlinked
     :button(_) | :heading(_) | :quote(_) | :divider => none
+    :picture(picture) => for_picture(picture)
   }
+}
+
+fn for_picture(picture: Picture) -> Reminder? {
+  if Source.read(picture.address) is none { return :no_picture }
+  if items.description_items(picture).is_empty() { return :undescribed }
+  if not picture.link.is_blank() and Address.read(picture.link) is none { return :unlinked }
+  for_prose(picture.caption)
 }
 
 fn for_prose(text: Prose) -> Reminder? {

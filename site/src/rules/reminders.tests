@@ -1,6 +1,8 @@
-import ./blocks { Button, Columns, Story, Unsubscribe }
+import ./blocks { Button, Columns, Picture, Story, Unsubscribe }
 import ./rows { Body }
 import ./stretch { Stretch }
+
+const logo = Picture { address: "a.org/logo.png", description: "Our logo" }
 
 fn linked_to(address: Str) -> Prose {
   var text = Prose("Our map")
@@ -14,6 +16,7 @@ fn holding(text: Prose) -> List<Row> {
   bodies: List<Body> = [
     :single(:story(Story { body: text })),
     :single(:list(text)),
+    :single(:picture(Picture { ..logo, caption: text })),
     :columns(Columns(:thirds, [[:divider], [], [:divider, :list(text)]])),
     :unsubscribe(Unsubscribe { reason: text, address: "a.org" }),
   ]
@@ -51,6 +54,7 @@ test "so does any link or button that a reader couldn't see, wherever it is" {
 
   labeled: List<Row> = [
     Row { body: :single(:button(Button { label: unseen, address: "a.org" })) },
+    Row { body: :single(:picture(Picture { ..logo, description: unseen, link: "a.org" })) },
     Row { body: :unsubscribe(Unsubscribe { label: unseen, address: "a.org" }) },
   ]
   for row in labeled + holding(text) { expect for_row(row) is not none }
@@ -59,4 +63,22 @@ test "so does any link or button that a reader couldn't see, wherever it is" {
 test "an unsubscribe link that's left blank needs no note, since it's given words" {
   way_out = Unsubscribe { label: each("", " ", "\u{1}", "\u{200b}"), address: "a.org" }
   expect for_row(Row { body: :unsubscribe(way_out) }) is none
+}
+
+test "a picture gets a note for what's missing, but not for an empty link or caption" {
+  cases: List<(Picture, Reminder?)> = [
+    (logo, none),
+    (Picture { ..logo, link: "  " }, none),
+    (Picture { ..logo, link: "*|ARCHIVE|*" }, none),
+    (Picture { ..logo, link: "seeds" }, :unlinked),
+    (Picture { ..logo, address: "logo.png" }, :no_picture),
+    (Picture { caption: Prose("By Ann") }, :no_picture),
+    (Picture { ..logo, description: each("", "   ", "\u{1}") }, :undescribed),
+    (Picture { ..logo, description: "Plot [2]" }, :false_footnote),
+  ]
+
+  for (picture, note) in cases {
+    expect for_row(Row { body: :columns(Columns(:halves, [[:divider], [:picture(picture)]])) })
+      == note
+  }
 }

@@ -29,6 +29,8 @@ pub spec fn in_block(block: Block) -> List<Letter> {
     :quote(quote) => in_lines(spelled(quote.words, none)) + in_field(quote.speaker, none)
     :button(button) => in_field(button.label, Address.read(button.address))
     :divider => []
+    :picture(picture) =>
+      in_field(picture.description, Address.read(picture.link)) + in_prose(picture.caption)
   }
 }
 

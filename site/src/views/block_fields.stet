@@ -1,6 +1,6 @@
 // The fields of each kind of block.
-import ../rules/blocks { Block, Button, Heading, Quote, Story, Unsubscribe }
-import ./fields { AddressField, LineField }
+import ../rules/blocks { Block, Button, Heading, Picture, Quote, Story, Unsubscribe, Width }
+import ./fields { AddressField, LineField, SourceField }
 import ./prose_field { ProseField }
 
 pub view BlockFields(block: Block, on.change: Block) {
@@ -16,6 +16,7 @@ pub view BlockFields(block: Block, on.change: Block) {
     :quote(quote) => <QuoteFields quote={quote} on.change={on.change(:quote(value))}/>
     :button(button) => <ButtonFields button={button} on.change={on.change(:button(value))}/>
     :divider => {}
+    :picture(picture) => <PictureFields picture={picture} on.change={on.change(:picture(value))}/>
   }
 }
 
@@ -90,6 +91,44 @@ view ButtonFields(button: Button, on.change: Button) {
     typed={button.address}
     on.retype={on.change(Button { ..button, address: value })}
   />
+}
+
+view PictureFields(picture: Picture, on.change: Picture) {
+  <SourceField
+    typed={picture.address}
+    on.retype={on.change(Picture { ..picture, address: value })}
+  />
+  <LineField
+    label="Description"
+    example="For readers who can’t see the picture"
+    text={picture.description}
+    on.change={on.change(Picture { ..picture, description: value })}
+  />
+  <AddressField
+    label="Link on the picture"
+    typed={picture.link}
+    on.retype={on.change(Picture { ..picture, link: value })}
+  />
+  <ProseField
+    label="Caption"
+    content={picture.caption}
+    on.change={on.change(Picture { ..picture, caption: value })}
+  />
+  <div class="row">
+    "Width"
+    <div class="segmented" role="group" aria-label="Width">
+      for width in Width.all {
+        <button
+          class="small"
+          aria-pressed={picture.width == width}
+          on.click={on.change(Picture { ..picture, width })}
+        >
+          {width.label}
+        </button>
+      }
+    </div>
+  </div>
+  <small class="muted">"The picture’s file isn’t counted in the message’s size."</small>
 }
 
 pub view UnsubscribeFields(block: Unsubscribe, on.change: Unsubscribe) {

@@ -97,3 +97,16 @@ test "each mailing service's unsubscribe tag is exported as it was typed" {
     expect tab.count(css(".reminder, .alarm")) == 0
   }
 }
+
+test "a new picture is ready for its address, and says what that needs" {
+  tab = open_tab("/")
+  tab.click("Add picture")
+  expect tab.is_focused("Picture’s address")
+  expect tab.is_visible("The picture’s file isn’t counted in the message’s size.")
+
+  tab.type("Picture’s address", "logo.png")
+  expect tab.has_text(css(".address-hint.danger"), "https, a / and more after the site")
+  tab.type("Picture’s address", "a.org/logo.png")
+  expect tab.is_visible("Loads from https://a.org/logo.png")
+  expect tab.count(css(".address-hint.danger")) == 0
+}

@@ -1,5 +1,6 @@
 // Fields of one line.
 import ../rules/address { Address }
+import ../rules/source { Source }
 
 // A block's main field takes the focus if it's empty when it appears, so a new block is ready to
 // type in.
@@ -41,6 +42,33 @@ pub view AddressField(label: Str, typed: Str, on.retype: Text, ...input) {
         "That isn’t a web or email address, so it won’t be linked."
       } else {
         "Add a web or email address to make this a link."
+      }
+    </small>
+  </label>
+}
+
+pub view SourceField(typed: Str, on.retype: Text) {
+  var takes_focus = typed.is_empty()
+  live source = Source.read(typed)
+
+  <label>
+    "Picture’s address"
+    <input
+      aria-label="Picture’s address"
+      inputmode="url"
+      autocapitalize="off"
+      spellcheck="false"
+      placeholder="example.org/photo.jpg"
+      autofocus={@takes_focus}
+      value={typed}
+      on.input={on.retype(value)}
+    />
+    <small class="address-hint" class.danger={@source is none and not typed.is_blank()}>
+      if @source is some(source) {
+        "Loads from {source.text}"
+      } else {
+        "It has to be on the web, as https://example.org/photo.jpg is. "
+        "That takes https, a / and more after the site, and no merge tag."
       }
     </small>
   </label>

@@ -6,6 +6,7 @@ pub view KindIcon(kind: Kind) {
   match kind {
     :heading => <Icon name={icons.heading}/>
     :story => <Icon name={icons.newspaper}/>
+    :picture => <Icon name={icons.image}/>
     :button => <Icon name={icons.mouse_pointer_click}/>
     :list => <Icon name={icons.list}/>
     :quote => <Icon name={icons.quote}/>

@@ -4,23 +4,16 @@
 
 .adders {
   display: grid;
-  grid-template-columns: repeat(7, minmax(0, 1fr));
-  gap: 8px 5px;
+  grid-template-columns: repeat(4, minmax(0, 1fr));
+  gap: 5px;
   padding: 14px 16px;
   border-bottom: 1px solid var(--border);
 }
 
-.adders h2 { grid-column: 1 / -1; margin: 0; font-size: 13px }
+.adders h2 { grid-column: 1 / -1; margin: 0 0 3px; font-size: 13px }
 
-.adders button {
-  flex-direction: column;
-  gap: 4px;
-  height: auto;
-  padding: 9px 0 6px;
-  font-size: 11px;
-}
-
-.adders :global(svg) { width: 18px; height: 18px; color: var(--primary-text) }
+.adders button { gap: 4px; padding: 0; font-size: 11px }
+.adders :global(svg) { width: 16px; height: 16px; color: var(--primary-text) }
 
 .row-card { flex: 1; min-width: 0; scroll-margin: 16px }
 
