@@ -1,10 +1,11 @@
 // What a row says, line by line. Both editions are written from these items, and neither of them
 // looks inside a block.
 import ./address { Address }
-import ./blocks { Block, Entry, Picture, Unsubscribe }
+import ./blocks { Block, Entry, Picture, Unsubscribe, Width }
 import ./letters { Letter }
 import ./prose { Phrase, Prose, said_in }
 import ./rows { Row, Tone }
+import ./source { Source }
 import ./typed
 
 pub type Role =
@@ -19,8 +20,16 @@ pub type Role =
   | button
   | rule
 
+pub data Image { source: Source, width: Width }
+
 // An item that `is_tight` sits directly under the one before it, with no blank line between them.
-pub data Item { role: Role, phrases: List<Phrase> = [], is_tight: Bool = false }
+// One with an `image` shows that in place of its words, which are the description.
+pub data Item {
+  role: Role,
+  phrases: List<Phrase> = [],
+  is_tight: Bool = false,
+  image: Image? = none,
+} where image is none or phrases.size <= 1
 
 pub fn Item.words(self) -> Text { @phrases.map(phrase => phrase.words).join("") }
 
@@ -90,8 +99,18 @@ pub fn block_items(block: Block) -> List<Item> {
     :quote(quote) => lines(:quotation, Prose(quote.words)) + line(:label, quote.speaker)
     :button(button) => line(:button, button.label, button.address)
     :divider => [Item { role: :rule }]
-    :picture(picture) => description_items(picture) + caption_items(picture.caption)
+    :picture(picture) => picture_items(picture) + caption_items(picture.caption)
   }
+}
+
+// If there's no picture to show, its description is an ordinary paragraph.
+fn picture_items(picture: Picture) -> List<Item> {
+  claim said_by(result) == said_by(description_items(picture))
+
+  described = description_items(picture)
+  source = Source.read(picture.address) else return described
+  paragraph = described.first() else Item { role: :paragraph }
+  [Item { ..paragraph, image: Image { source, width: picture.width } }]
 }
 
 pub fn description_items(picture: Picture) -> List<Item> {

@@ -14,8 +14,15 @@ pub data Lane { percent: Int, children: List<Node> }
 pub type Node = items(List<Item>) | wrapper(List<Cell>) | lanes(List<Lane>)
 
 const block_padding = Padding { vertical: 10, sides: 14 }
-const white_row_padding = Padding { vertical: 10, sides: 18 }
-const colored_row_padding = Padding { vertical: 20, sides: 18 }
+const row_sides = 18
+const white_row_padding = Padding { vertical: 10, sides: row_sides }
+const colored_row_padding = Padding { vertical: 20, sides: row_sides }
+
+// How many whole pixels text has in a column, on a sheet of this width. Merging adds paddings up,
+// so it doesn't change this.
+pub fn text_width(sheet_width: Int, column_percent: Int) -> Int {
+  (sheet_width - 2 * row_sides) * column_percent / 100 - 2 * block_padding.sides
+}
 
 pub spec fn said_by_nodes(nodes: [Node]) -> List<Wording> {
   nodes.flat_map(node => said_by_node(node))

@@ -4,12 +4,23 @@ import ./blocks { Quote, Unsubscribe }
 import ./recipes { Recipe }
 import ./rows { Row, Rows }
 
-// The lines, as recipes.tests writes them. Also checks that every tag is closed, in order.
+const harmless_tags: List<Text> =
+  "html head meta body table tr td div h1 h2 h3 p ul li b a img".words().map(it => "{it}")
+
+// The lines, as recipes.tests writes them. Also checks that every tag is closed, in order, and that
+// nothing but a picture could be loaded.
 fn read_html(markup: Str) -> List<Text> {
   var shown = "", address = "", open = List<Text>()
   for token in html.tokens(markup) {
     match token {
       :start(tag) => {
+        expect harmless_tags.has(tag.name) and not (tag.get("style") else "").contains("url(")
+        if tag.get("src") is some(source) {
+          expect tag.name == "img"
+          shown.add("⟪{tag.get("alt") else panic("a picture has no alt")}@{source}⟫")
+          continue
+        }
+
         if not html.is_void(tag.name) { open.push(tag.name) }
         if tag.get("href") is some(href) { address = href }
         shown.add(if tag.name == "a" { "⟦" } else if tag.name == "b" { "«" } else { "\n" })
@@ -52,8 +63,16 @@ fn check_exports(recipe: Recipe) {
   expect read_html(message.html.text) == expected
 
   // Plain text has no bold, and doesn't show where a link starts.
-  expect read_plain(message.plain.text)
-    == expected.map(line => with_whole_words(recipes.without_bold(line).replace("⟦", "")))
+  expect read_plain(message.plain.text) == expected.filter_map(
+    line => described(with_whole_words(recipes.without_bold(line).replace("⟦", "")))
+  )
+}
+
+// A picture is its description and its link, in brackets. Decoration has no line.
+fn described(line: Str) -> Text? {
+  (description, some(rest)) =
+    (line.strip_prefix("⟪") else return "{line}").cut('@') else panic("a picture has an address")
+  if description.is_empty() { none } else { "({description}{rest.cut_text("⟫").1 else ""})" }
 }
 
 // Moves a link's end that's between two letters or digits along to the end of the word. A recipe
@@ -87,6 +106,12 @@ test "so do those with touching links, a link over a line end, blanks and refuse
     "beans",
     `⟦"></a></td></table>→https://a.org/8?"></a></td></table>⟧`,
   ]
+  check_exports(recipe)
+}
+
+test "so do those with pictures, whatever is missing from them" {
+  recipe = Recipe { ..recipes.illustrated(), merges_wrappers: each(true, false) }
+  expect recipes.build(recipe).1.count(line => line.contains("⟪")) == 4
   check_exports(recipe)
 }
 

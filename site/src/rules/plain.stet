@@ -4,8 +4,9 @@ import ./items {
   wording_of,
 }
 
-// Spacing, bullets and underlines, which can't hold a word or a number.
-type Ornament = Text where every byte in it.bytes { byte is ' ' | '\n' | '=' | '-' | '*' | '>' }
+// Spacing, bullets, brackets and underlines, which can't hold a word or a number.
+type Ornament = Text
+  where every byte in it.bytes { byte is ' ' | '\n' | '=' | '-' | '*' | '>' | '(' | ')' }
 
 pub type Part = wording(Wording) | ornament(Ornament)
 
@@ -42,9 +43,16 @@ fn block_parts(block: [Item]) -> List<Part> {
 fn item_parts(item: Item, ending: Ornament) -> List<Part> {
   claim said(result) == said_by_item(item)
 
-  [Part.ornament(opening(item.role))]
-    + item.phrases.map(phrase => Part.wording(wording_of(phrase)))
-    + [Part.ornament(underline(item)), Part.ornament(ending)]
+  words = item.phrases.map(phrase => Part.wording(wording_of(phrase)))
+  if item.image is none {
+    return [Part.ornament(opening(item.role))]
+      + words
+      + [Part.ornament(underline(item)), Part.ornament(ending)]
+  }
+
+  // A picture with no description is decoration, and gets no line.
+  if words.is_empty() { return [] }
+  [Part.ornament("(")] + words + [Part.ornament(")"), Part.ornament(ending)]
 }
 
 table opening(role: Role) -> Str {

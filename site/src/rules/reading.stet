@@ -86,7 +86,7 @@ proof fn token_reads_back(token: Token, rest: [u8]) {
     }
     :outlook_start => tag_is_skipped("!--[if mso]".bytes, rest)
     :outlook_end => tag_is_skipped("![endif]--".bytes, rest)
-    :line_end => {}
+    :picture(_, _) | :line_end => {}
   }
 }
 

@@ -1,6 +1,9 @@
 // Builds a newsletter from generated values, as a person would, and notes the lines that it should
-// say. In those, a link is ⟦words→address⟧ and bold is «words».
-import ./blocks { Block, Button, Columns, Heading, Quote, Split, Story, Unsubscribe }
+// say. In those, a link is ⟦words→address⟧ bold is «words», and a picture is
+// ⟪description@address⟫.
+import ./blocks {
+  Block, Button, Columns, Heading, Picture, Quote, Split, Story, Unsubscribe, Width,
+}
 import ./newsletter { Newsletter }
 import ./prose { Prose }
 import ./rows { Body, Row, Rows, Tone }
@@ -48,6 +51,7 @@ pub type BlockRecipe =
   | quote(words: Snippet, speaker: Snippet)
   | button(Snippet)
   | divider
+  | picture(source: Snippet, description: Snippet, caption: Snippets, Width)
 
 pub type BodyRecipe =
   | single(BlockRecipe)
@@ -108,7 +112,29 @@ fn Typist.block(edit self, recipe: BlockRecipe) -> Block {
       :button(Button { label: @field(label, leads_to), address })
     }
     :divider => :divider
+    :picture(source, description, caption, width) => {
+      :picture(Picture { ..@picture(source, description), caption: @prose(caption), width })
+    }
   }
+}
+
+fn Typist.picture(edit self, source: Snippet, description: Snippet) -> Picture {
+  (address, loads) = @address(source)
+  (link, leads_to) = @address(description)
+  if source.target is not some(:whole | :site) {
+    return Picture { address, description: @field(description, leads_to), link }
+  }
+
+  typed = text_of(description)
+  shown = loads else panic("that's a site's address")
+  @expected.push(
+    if is_blank(typed) {
+      "⟪@{shown}⟫"
+    } else {
+      linked("⟪{spaced(typed.trim())}@{shown}⟫", leads_to)
+    }
+  )
+  Picture { address, description: typed, link }
 }
 
 fn Typist.unsubscribe(edit self, why: [Snippet], way_out: Snippet) -> Unsubscribe {
@@ -198,5 +224,25 @@ pub fn awkward() -> Recipe {
     above: [RowRecipe { body: :single(:list([])) }],
     way_out: Snippet { target: :two_words },
     below: [RowRecipe { body: :columns(:thirds, [story, :divider], [], buttons) }],
+  }
+}
+
+// Pictures that are linked, unlinked, decoration and left out, with and without captions.
+pub fn illustrated() -> Recipe {
+  source = Snippet { first: :closing, target: :site }
+  hostile = Snippet { first: :closing, gap: :line, second: :accented, target: :whole }
+  caption: Snippets = [Snippet { gap: :line, second: :entity, target: :mailbox, is_bold: true }]
+  left: List<BlockRecipe> = [
+    :picture(source, Snippet { gap: :unusual, target: :site }, caption, :half),
+    :picture(source, Snippet { first: :script, target: :script }, [], :quarter),
+  ]
+  right: List<BlockRecipe> = [
+    :picture(Snippet { target: :merge_tag }, hostile, caption, :full),
+    :picture(source, hostile, [], :full),
+  ]
+
+  Recipe {
+    above: [RowRecipe { body: :single(:picture(source, hostile, caption, :full)) }],
+    below: [RowRecipe { body: :columns(:halves, left, [], right) }],
   }
 }

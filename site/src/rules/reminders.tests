@@ -80,5 +80,6 @@ test "a picture gets a note for what's missing, but not for an empty link or cap
   for (picture, note) in cases {
     expect for_row(Row { body: :columns(Columns(:halves, [[:divider], [:picture(picture)]])) })
       == note
+    expect for_row(Row { body: :single(:picture(picture)) }) == note
   }
 }

@@ -1,5 +1,6 @@
 // The HTML edition's inline styles. Some mail programs don't pass a font or a color down into a
 // table, so every line of text has its own. Nothing that's typed goes into a style.
+import ./blocks { Width }
 import ./items { Band, Role }
 import ./theme { Theme, Typeface }
 
@@ -7,7 +8,7 @@ pub const sheet_width = 600
 
 const white: Literal = "#ffffff"
 
-// How one row looks.
+// How one row looks, or one column of it.
 pub data Look {
   typeface: Typeface,
   is_centered: Bool,
@@ -16,6 +17,7 @@ pub data Look {
   on_accent: Literal = white,
   ink: Literal = "#2a2a28",
   faint_ink: Literal = "#5e5e59",
+  column_percent: Int = 100,
 }
 
 pub fn Look.new(theme: Theme, band: Band) -> Look {
@@ -65,6 +67,12 @@ pub fn Look.item(self, role: Role) -> Text {
       "font:bold 16px/20px {text};color:{@on_accent};background:{@accent};border-radius:6px"
     :rule => "border-top:2px solid {@accent}"
   }
+}
+
+// The font and the color are for the description, which shows if the picture is blocked.
+pub fn Look.picture(self, width: Width) -> Text {
+  margin = if @is_centered { "0 auto" } else { "0" }
+  "display:block;width:{width.percent}%;height:auto;margin:{margin};border:0;{@item(:paragraph)}"
 }
 
 pub fn Look.list(self) -> Text {

@@ -1,10 +1,10 @@
 // Turns the layout into tokens, and puts the frame of a document around them.
-import ./items { Item, Role, said_by, said_by_item, wording_of }
+import ./items { Image, Item, Role, said_by, said_by_item, wording_of }
 import ./layout { Cell, Lane, Node, said_by_node, said_by_nodes }
 import ./prose { Phrase }
 import ./styles { Look }
 import ./theme { Theme }
-import ./tokens { Attribute, Name, Tag, Token, said }
+import ./tokens { Attribute, Figure, Name, Tag, Token, said }
 
 // A table's role tells screen readers that it's only for layout.
 const table_attributes: List<Attribute> = [
@@ -14,6 +14,7 @@ const table_attributes: List<Attribute> = [
 const wide_table_attributes: List<Attribute> = table_attributes + [attribute(:width, "100%")]
 
 const paragraph_gap = 12
+const caption_gap = 6
 
 // Outlook ignores max-width, so it alone gets a table of a fixed width around the sheet.
 pub fn frame_start(theme: Theme) -> List<Token> {
@@ -90,7 +91,9 @@ fn lanes_tokens(lanes: [Lane], look: Look) -> List<Token> {
   claim said(result) == lanes.flat_map(lane => lane.children.flat_map(it => said_by_node(it)))
 
   var all = List<Token>()
-  for lane in lanes { all += lane_tokens(lane, look) }
+  for lane in lanes {
+    all += lane_tokens(lane, Look { ..look, column_percent: lane.percent })
+  }
 
   all
 }
@@ -117,14 +120,38 @@ fn block_tokens(block: [Item], look: Look) -> List<Token> {
 
   var all = List<Token>()
   for index, item in block {
-    all += item_tokens(item, if index == 0 or item.is_tight { 0 } else { paragraph_gap }, look)
+    all += match item.image {
+      some(image) => picture_tokens(image, item.phrases.first(), look)
+      none => item_tokens(item, gap_above(block, index), look)
+    }
   }
 
   is_list = block.any(item => item.role is :bullet)
   if is_list { element(:ul, [style(look.list())], all) } else { all }
 }
 
-fn item_tokens(item: Item, gap_above: Int, look: Look) -> List<Token> {
+fn gap_above(block: [Item], index: Size) -> Int {
+  if index == 0 { return 0 }
+  if block[index - 1].image is not none { return caption_gap }
+  if block[index].is_tight { 0 } else { paragraph_gap }
+}
+
+// Outlook goes by the width in pixels, and not the style's. The paragraph has no line height, since
+// Outlook can crop a picture to that.
+fn picture_tokens(image: Image, description: Phrase?, look: Look) -> List<Token> {
+  claim said(result) == if description is some(phrase) { [wording_of(phrase)] } else { [] }
+
+  pixels = layout.text_width(styles.sheet_width, look.column_percent) * image.width.percent / 100
+  figure = Figure {
+    source: image.source,
+    description: description.map(wording_of),
+    attributes: [attribute(:width, "{pixels}"), style(look.picture(image.width))],
+  }
+
+  element(:p, [style("margin:0")], [:picture(figure, look.link(:paragraph))])
+}
+
+fn item_tokens(item: Item, gap: Int, look: Look) -> List<Token> {
   claim said(result) == said_by_item(item)
 
   words = item.phrases.flat_map(phrase => phrase_tokens(phrase, look.link(item.role)))
@@ -132,7 +159,7 @@ fn item_tokens(item: Item, gap_above: Int, look: Look) -> List<Token> {
     return button(words, item.phrases.any(it => it.link is not none), look)
   }
 
-  margin: Text = if gap_above == 0 { "0" } else { "{gap_above}px 0 0" }
+  margin: Text = if gap == 0 { "0" } else { "{gap}px 0 0" }
   element(tag_for(item.role), [style("margin:{margin};{look.item(item.role)}")], words)
 }
 

@@ -1,7 +1,10 @@
 // The pieces that the HTML edition is made of, and the only code that turns them into bytes.
+import ./address { Address }
 import ./items { Wording }
+import ./source { Source }
 
-// There's no `a` or `href` here, so the only way to write a link is with a Wording.
+// There's no `a` or `href` here, so the only way to write a link is with a Wording. Nor is there an
+// `img` or a `src`, so the only way to load anything is with a Figure.
 pub type Tag = html | head | meta | body | table | tr | td | div | h1 | h2 | h3 | p | ul | li | b
 
 pub type Name =
@@ -18,19 +21,33 @@ pub type Name =
 
 pub data Attribute { name: Name, value: Text }
 
-// Only Outlook reads what's between `outlook_start` and `outlook_end`. The style of a wording is
-// for its link, if it has one.
+// A picture's link is its description's, so decoration can't have one.
+pub data Figure { source: Source, description: Wording?, attributes: List<Attribute> }
+
+pub fn Figure.alt(self) -> Str {
+  if @description is some(wording) { wording.words } else { "" }
+}
+
+pub fn Figure.link(self) -> Address? { (try @description).link }
+
+// Only Outlook reads what's between `outlook_start` and `outlook_end`. The style of a wording or a
+// picture is for its link, if it has one.
 pub type Token =
   | doctype
   | open(Tag, List<Attribute>)
   | close(Tag)
   | wording(Wording, style: Text)
+  | picture(Figure, style: Text)
   | outlook_start
   | outlook_end
   | line_end
 
 pub spec fn said(tokens: [Token]) -> List<Wording> {
-  tokens.flat_map(token => if token is :wording(wording, _) { [wording] } else { [] })
+  tokens.flat_map(token => match token {
+    :wording(wording, _) => [wording]
+    :picture(figure, _) => if figure.description is some(wording) { [wording] } else { [] }
+    else => []
+  })
 }
 
 pub fn write(tokens: [Token]) -> Text {
@@ -49,15 +66,26 @@ pub fn write_token(token: Token) -> Text {
     :doctype => "<!doctype html>"
     :open(tag, attributes) => "<{tag.name}{write_attributes(attributes)}>"
     :close(tag) => "</{tag.name}>"
-    :wording(wording, style) => match wording.link {
-      some(address) =>
-        "<a href=\"{escape(address.text)}\" style=\"{escape(style)}\">{escape(wording.words)}</a>"
-      none => escape(wording.words)
-    }
+    :wording(wording, style) => write_link(wording.link, style, escape(wording.words))
+    :picture(figure, style) => write_link(figure.link(), style, write_figure(figure))
     :outlook_start => "<!--[if mso]>"
     :outlook_end => "<![endif]-->"
     :line_end => "\n"
   }
+}
+
+fn write_link(link: Address?, style: Str, take inside: Text) -> Text {
+  claim result.bytes == linked(link, style.bytes, inside.bytes)
+
+  address = link else return inside
+  "<a href=\"{escape(address.text)}\" style=\"{escape(style)}\">{inside}</a>"
+}
+
+fn write_figure(figure: Figure) -> Text {
+  claim result.bytes == written_figure(figure)
+
+  (source, alt) = (escape(figure.source.text), escape(figure.alt()))
+  "<img src=\"{source}\" alt=\"{alt}\"{write_attributes(figure.attributes)}>"
 }
 
 fn write_attributes(attributes: [Attribute]) -> Text {
@@ -95,18 +123,29 @@ pub spec fn written_token(token: Token) -> List<u8> {
     :doctype => tagged("!doctype html".bytes)
     :open(tag, attributes) => tagged(tag.name.bytes + attributes.flat_map(written_attribute))
     :close(tag) => tagged("/".bytes + tag.name.bytes)
-    :wording(wording, style) => match wording.link {
-      some(address) => tagged(
-        "a href=".bytes + quoted(address.text.bytes) + " style=".bytes + quoted(style.bytes)
-      )
-        + escaped(wording.words.bytes)
-        + "</a>".bytes
-      none => escaped(wording.words.bytes)
-    }
+    :wording(wording, style) => linked(wording.link, style.bytes, escaped(wording.words.bytes))
+    :picture(figure, style) => linked(figure.link(), style.bytes, written_figure(figure))
     :outlook_start => tagged("!--[if mso]".bytes)
     :outlook_end => tagged("![endif]--".bytes)
     :line_end => "\n".bytes
   }
+}
+
+pub spec fn linked(link: Address?, style: [u8], inside: [u8]) -> [u8] {
+  address = link else return inside
+  tagged("a href=".bytes + quoted(address.text.bytes) + " style=".bytes + quoted(style))
+    + inside
+    + "</a>".bytes
+}
+
+pub spec fn written_figure(figure: Figure) -> [u8] {
+  tagged(
+    "img src=".bytes
+      + quoted(figure.source.text.bytes)
+      + " alt=".bytes
+      + quoted(figure.alt().bytes)
+      + figure.attributes.flat_map(written_attribute)
+  )
 }
 
 pub spec fn tagged(inside: [u8]) -> [u8] { "<".bytes + inside + ">".bytes }
