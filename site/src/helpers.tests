@@ -1,4 +1,4 @@
-import test_tabs { BrowserTab, css }
+import test_tabs { BrowserTab, css, wait }
 
 pub fn row_titles(tab: BrowserTab) -> List<Text> { tab.texts(css(".summary strong")) }
 
@@ -20,6 +20,18 @@ pub fn copied_html(tab: BrowserTab) -> Text {
 pub fn copied_plain(tab: BrowserTab) -> Text {
   tab.click("Copy plain text")
   tab.copied() else panic("nothing was copied")
+}
+
+pub fn choose(tab: BrowserTab, item: Str) {
+  tab.click("File")
+  tab.click(item)
+}
+
+pub fn open_file(tab: BrowserTab, text: Str) {
+  tab.add_file("march.json", "application/json", text.bytes)
+  choose(tab, "Open a draft…")
+  tab.drop_files(css(".drop-zone"), ["march.json"])
+  wait(1s)
 }
 
 pub fn set_limit(tab: BrowserTab, bytes: Int) {

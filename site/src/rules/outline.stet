@@ -1,14 +1,26 @@
 // Nests a row's tokens into the tree that the preview draws, so that the preview has the export's
 // own tables and styles, and finds the letter at which the limit cuts it off.
+import ./address { Address }
 import ./edition { Edition, joined }
 import ./items { Wording }
 import ./message { Message }
 import ./newsletter { Limit }
-import ./tokens { Attribute, Tag, Token, escape, escaped, write_token, written_token }
+import ./source { Source }
+import ./tokens { Attribute, Figure, Tag, Token, escape, escaped, write_token, written_token }
 
 pub data Element { tag: Tag, style: Text, children: List<Shown> = [] }
 pub data Anchor { address: Text, style: Text, children: List<Shown> }
-pub type Shown = element(Element) | anchor(Anchor) | words(Text) | lost_words(Text) | cut
+
+// A picture whose fate is `cut` is lost, and has the mark at its top.
+pub data ShownPicture { source: Source, description: Text, style: Text, fate: Fate }
+
+pub type Shown =
+  | element(Element)
+  | anchor(Anchor)
+  | picture(ShownPicture)
+  | words(Text)
+  | lost_words(Text)
+  | cut
 
 // What the limit does to a row. The one that's `cut` keeps that many bytes, and shows the mark.
 pub type Fate = kept | cut(Int) | lost
@@ -80,6 +92,7 @@ fn Builder.read(edit self, token: Token) {
       @open.push(Element { tag, style: as_style(attributes) })
     :close(_) if not @is_for_outlook => @close()
     :wording(wording, style) => @add_wording(wording, style)
+    :picture(figure, style) => @add_picture(figure, style)
     else => {}
   }
 
@@ -111,10 +124,44 @@ fn Builder.add_wording(edit self, wording: Wording, style: Str) {
     @fate = :lost
   }
 
-  match wording.link {
+  @add_linked(wording.link, style, children)
+}
+
+fn Builder.add_picture(edit self, figure: Figure, link_style: Str) {
+  fate: Fate = if @fate is :cut(room) and is_within(figure, link_style, room) {
+    :kept
+  } else {
+    @fate
+  }
+
+  if fate is not :kept { @fate = :lost }
+
+  picture = ShownPicture {
+    source: figure.source,
+    description: figure.alt(),
+    style: as_style(figure.attributes),
+    fate,
+  }
+
+  @add_linked(figure.link(), link_style, [:picture(picture)])
+}
+
+fn Builder.add_linked(edit self, link: Address?, style: Str, take children: List<Shown>) {
+  match link {
     some(address) => @add(:anchor(Anchor { address: address.text, style, children }))
     none => for child in children { @add(child) }
   }
+}
+
+// Whether all of a picture's own tag is in the first `room` bytes of its markup.
+fn is_within(figure: Figure, link_style: Str, room: Int) -> Bool {
+  spec markup = written_token(:picture(figure, link_style))
+  spec tag = tokens.written_figure(figure)
+  spec start = if figure.link() is none { 0 } else { markup.size - "</a>".size - tag.size }
+  claim appears_at(markup, tag, start) and result == (start + tag.size <= room)
+
+  end_tag = if figure.link() is none { "" } else { "</a>" }
+  write_token(:picture(figure, link_style)).size - end_tag.size <= room
 }
 
 // How much of the words is in the first `room` bytes of their markup, in whole characters.

@@ -5,12 +5,17 @@ import ./newsletter { Limit, Newsletter }
 import ./recipes { Recipe }
 import ./samples
 
-// The words, with scissors for the mark.
+// The words and pictures, with scissors for the mark.
 fn text_of(nodes: [Shown], shows_lost: Bool = false) -> Text {
   nodes
     .map(node => match node {
       :element(it) => text_of(it.children, shows_lost)
       :anchor(it) => text_of(it.children, shows_lost)
+      :picture(it) => {
+        picture = "⟪{it.description}@{it.source.text}⟫"
+        shown = if it.fate is :kept or shows_lost { picture } else { "" }
+        if it.fate is :cut(_) { "✂{shown}" } else { shown }
+      }
       :words(words) => words
       :lost_words(words) => if shows_lost { words } else { "" }
       :cut => "✂"
@@ -21,7 +26,12 @@ fn text_of(nodes: [Shown], shows_lost: Bool = false) -> Text {
 // What a tokenizer finds in markup that's been cut off, leaving out any half of a tag or an entity.
 fn text_in(markup: Str) -> Text {
   whole = without_unfinished(without_unfinished(markup, '<', '>'), '&', ';')
-  texts = html.tokens(whole).filter_map(it => if it is :text(text) { some(text) } else { none })
+  texts = html.tokens(whole).filter_map(token => match token {
+    :text(text) => some("{text}")
+    :start(tag) => some("⟪{try tag.get("alt")}@{try tag.get("src")}⟫")
+    else => none
+  })
+
   texts.join("").replace("\n", "")
 }
 
@@ -45,7 +55,12 @@ fn check_mark(editions: Message, limit: Limit) {
 
 test "at every limit, the one mark is where the export's words really stop" {
   set_time_limit(120s)
-  issue = each(samples.example(), samples.blank(), recipes.build(recipes.awkward()).0)
+  issue = each(
+    samples.example(),
+    samples.blank(),
+    recipes.build(recipes.awkward()).0,
+    recipes.build(recipes.illustrated()).0,
+  )
   editions = compose(Newsletter { ..issue, merges_wrappers: each(true, false) })
   for limit in 1..=editions.html.byte_count() + 1 { check_mark(editions, limit) }
 }

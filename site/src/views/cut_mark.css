@@ -11,6 +11,9 @@
   user-select: none;
 }
 
+#cut.on-top { display: block; float: left; height: 1lh; margin-bottom: -1lh }
+.on-top .line { margin-top: 0 }
+
 .flag {
   position: absolute;
   top: -2px;

@@ -1,9 +1,10 @@
 import icons { Icon }
 import ../draft
 
-// A bar at the very letter, and a dashed line across the nearest positioned box.
-pub view CutMark() {
-  <span id="cut">
+// A bar at the very letter, and a dashed line across the nearest positioned box. The line runs
+// under that letter, or else along the top of what comes next.
+pub view CutMark(is_on_top: Bool = false) {
+  <span id="cut" class.on-top={is_on_top}>
     <span class="line">
       <span class="flag">
         <Icon name={icons.scissors}/>"Cut at {draft.current.limit.with_noun("byte", "bytes")}"

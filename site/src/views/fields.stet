@@ -47,6 +47,7 @@ pub view AddressField(label: Str, typed: Str, on.retype: Text, ...input) {
   </label>
 }
 
+// This takes the focus just once, or it would take it back from the handle as its block is moved.
 pub view SourceField(typed: Str, on.retype: Text) {
   var takes_focus = typed.is_empty()
   live source = Source.read(typed)
@@ -61,6 +62,7 @@ pub view SourceField(typed: Str, on.retype: Text) {
       placeholder="example.org/photo.jpg"
       autofocus={@takes_focus}
       value={typed}
+      on.focus={@takes_focus = false}
       on.input={on.retype(value)}
     />
     <small class="address-hint" class.danger={@source is none and not typed.is_blank()}>

@@ -1,23 +1,11 @@
-import test_tabs { BrowserTab, css, open_tab, wait }
-import ../helpers { copied_html, open_row, row_titles }
+import test_tabs { css, open_tab }
+import ../helpers { choose, copied_html, open_file, open_row, row_titles }
 import ../rules/blocks { Story }
 import ../rules/prose { Prose }
 import ../rules/rows { Row }
 import ../rules/stretch { Stretch }
 
 with test_tabs
-
-fn choose(tab: BrowserTab, item: Str) {
-  tab.click("File")
-  tab.click(item)
-}
-
-fn open_file(tab: BrowserTab, text: Str) {
-  tab.add_file("march.json", "application/json", text.bytes)
-  choose(tab, "Open a draft…")
-  tab.drop_files(css(".drop-zone"), ["march.json"])
-  wait(1s)
-}
 
 test "starting over asks first, and can be undone" {
   tab = open_tab("/")

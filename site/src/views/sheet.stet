@@ -5,6 +5,7 @@ import ../rules/outline { Element, Fate, Shown }
 import ../rules/styles
 import ../rules/tokens { Token }
 import ./cut_mark { CutMark }
+import ./sheet_picture { SheetPicture }
 
 pub view Sheet(is_narrow: Bool) {
   <div
@@ -50,6 +51,7 @@ view Nodes(nodes: [Shown]) {
       >
         <Nodes nodes={it.children}/>
       </span>
+      :picture(it) => <SheetPicture it={it} key={it.style} on.mount={dress(element, it.style)}/>
       :words(words) => <span class="kept">{words}</span>
       :lost_words(words) => <span class="lost">{words}</span>
       :cut => <CutMark/>
