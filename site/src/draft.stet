@@ -12,7 +12,7 @@ const longest_pause_in_a_burst = 1s
 // Changes to one thing that come in a rush, as typing and dragging do, are one step to undo.
 pub type Burst = row(Int) | limit
 
-live saved = storage.slot("newsletter", example, area: :unsent, on.outside_change: forget_history())
+live saved = storage.slot("newsletter", example, area: :unsent, on.outside_change: hear_other_tab())
 pub live current = @saved.value
 pub live editions = compose(@current)
 pub live is_unreadable = @saved.is_unreadable
@@ -27,6 +27,9 @@ pub table Side | label: Str {
 }
 
 pub var side = Side.write
+
+// Whether the preview loads the draft's pictures, which tells their sites that it's being read.
+pub var shows_pictures = false
 
 var history = History<Newsletter>.new(max_steps: 200)
 var latest_burst: Burst? = none
@@ -77,10 +80,13 @@ fn travel(step: fn(edit Newsletter) -> Bool) {
   end_burst()
 }
 
-// Once another tab has saved, undoing here would erase its work.
-fn forget_history() {
+fn hear_other_tab() {
+  // Once another tab has saved, undoing here would erase its work.
   @history.clear()
   end_burst()
+
+  // It may have opened a draft file.
+  @shows_pictures = false
 }
 
 // Opens a row, and brings it into view in both the list and the preview.
@@ -94,6 +100,8 @@ pub fn open(id: Int) {
 pub fn close() { @open_row = none }
 
 pub fn turn_to(other: Side) { @side = other }
+
+pub fn show_pictures(is_on: Bool) { @shows_pictures = is_on }
 
 pub fn add_row(row: Row) {
   position = @current.rows.place_for_new(@open_row)

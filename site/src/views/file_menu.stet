@@ -50,6 +50,7 @@ view OpenDialog(on.close) {
 
     text = await Files.read_text(file)
     if text is some(saved) and json.try_decode<Newsletter>(saved) is some(opened) {
+      draft.show_pictures(false)
       draft.start_from(opened)
       await on.close()
     } else {

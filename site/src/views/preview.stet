@@ -32,23 +32,26 @@ pub view Preview() {
   <section class="preview" aria-label="Preview">
     <Gauge/>
     <UnsubscribeWarnings/>
-    <tabs.Tabs
-      id="forms"
-      aria-label="Preview as"
-      items={Form.all}
-      selected={@shown}
-      on.select={show(value)}
-    >
-      view label(form) {
-        match form {
-          :wide => <Icon name={icons.monitor}/>
-          :narrow => <Icon name={icons.smartphone}/>
-          :plain => <Icon name={icons.file_text}/>
-          :source => <Icon name={icons.code}/>
+    <div class="bar">
+      <tabs.Tabs
+        id="forms"
+        aria-label="Preview as"
+        items={Form.all}
+        selected={@shown}
+        on.select={show(value)}
+      >
+        view label(form) {
+          match form {
+            :wide => <Icon name={icons.monitor}/>
+            :narrow => <Icon name={icons.smartphone}/>
+            :plain => <Icon name={icons.file_text}/>
+            :source => <Icon name={icons.code}/>
+          }
+          {form.label}
         }
-        {form.label}
-      }
-    </tabs.Tabs>
+      </tabs.Tabs>
+      if @shown is :wide | :narrow { <PictureSwitch/> }
+    </div>
     <tabs.Panel id="forms" class="stage" key={@shown}>
       match @shown {
         :wide | :narrow => <Sheet is_narrow={@shown == :narrow}/>
@@ -57,6 +60,18 @@ pub view Preview() {
       }
     </tabs.Panel>
   </section>
+}
+
+view PictureSwitch() {
+  <label>
+    <input
+      type="checkbox"
+      role="switch"
+      checked={draft.shows_pictures}
+      on.change={draft.show_pictures(checked)}
+    />
+    "Show pictures"
+  </label>
 }
 
 view PlainText() {

@@ -13,3 +13,6 @@
 }
 
 .box :global(svg) { display: block; margin: 0 auto 4px }
+.box small { display: inline-block; width: 100%; font-size: 12px; line-height: 16px }
+
+img:not([hidden]) { display: block; width: 100% }

@@ -1,5 +1,6 @@
 // A picture in the wide and narrow previews.
 import icons { Icon }
+import ../draft
 import ../rules/outline { ShownPicture }
 import ./cut_mark { CutMark }
 
@@ -7,7 +8,41 @@ pub view SheetPicture(it: ShownPicture, ...span) {
   <span class="picture" ...>
     if it.fate is :cut(_) { <CutMark is_on_top/> }
     <span class="face" class.lost={it.fate is not :kept}>
-      <span class="box"><Icon name={icons.image}/>{it.description}</span>
+      if draft.shows_pictures {
+        <Loaded it={it} key={it.source.text}/>
+      } else {
+        <Placeholder description={it.description}/>
+      }
     </span>
+  </span>
+}
+
+type Progress = waiting | arrived | failed
+
+// The box stays until the picture has arrived.
+view Loaded(it: ShownPicture) {
+  var progress = Progress.waiting
+  live url = any_url(it.source.text)
+
+  if @url is some(url) and @progress is not :failed {
+    <img
+      referrerpolicy="no-referrer"
+      src={url}
+      alt={it.description}
+      hidden={@progress is :waiting}
+      on.load={@progress = :arrived}
+      on.error={@progress = :failed}
+    />
+  }
+  if @progress is not :arrived {
+    <Placeholder description={it.description} has_failed={@url is none or @progress is :failed}/>
+  }
+}
+
+view Placeholder(description: Str, has_failed: Bool = false) {
+  <span class="box">
+    <Icon name={if has_failed { icons.image_off } else { icons.image }}/>
+    {description}
+    if has_failed { <small>"The picture couldn’t be loaded."</small> }
   </span>
 }

@@ -1,18 +1,16 @@
 import json
-import test_tabs { BrowserTab, css, open_tab }
+import test_tabs { BrowserTab, becomes_true, css, open_tab }
 import ../helpers { copied_html, copied_plain, end_of, open_file, open_row, set_limit }
-import ../rules/newsletter { Newsletter }
+import ../rules/blocks { Picture }
 import ../rules/pictures { issue_with, row_of, seed_packets, seed_packets_in_plain }
 
 with test_tabs
 
-fn opened(issue: Newsletter) -> BrowserTab {
+fn with_seed_packets() -> BrowserTab {
   tab = open_tab("/")
-  open_file(tab, json.encode(issue))
+  open_file(tab, json.encode(issue_with(row_of(seed_packets()))))
   tab
 }
-
-fn with_seed_packets() -> BrowserTab { opened(issue_with(row_of(seed_packets()))) }
 
 test "a picture that's typed in is exported, and outlasts a reload" {
   tab = with_seed_packets()
@@ -90,4 +88,48 @@ test "a picture is lost whole with the last byte of its tag, and the mark is at 
   expect tab.bounding_box(css(".box")) == box
   expect tab.bounding_box(css("#cut")).y >= box.y + box.height
   expect tab.texts(css("#cut + .lost")) == ["Photo: the"]
+}
+
+// A test's browser gets no other site's pictures. test/pictures.mjs has one that does.
+test "a picture is only asked for while the switch is on, and a failure changes no export" {
+  tab = with_seed_packets()
+  tab.reload()
+  tab.click(each("Wide", "Narrow"))
+  before = (copied_html(tab), copied_plain(tab), tab.texts(css(".html-size, .plain-size")))
+  expect not tab.is_checked("Show pictures") and tab.count(css("img")) == 0
+  expect tab.texts(css(".box")) == ["Seed packets on a table"]
+
+  tab.click("Show pictures")
+  expect becomes_true(10s, () => tab.is_visible("The picture couldn’t be loaded."))
+  expect tab.has_text(css(".box"), "Seed packets on a table")
+  expect (copied_html(tab), copied_plain(tab), tab.texts(css(".html-size, .plain-size"))) == before
+
+  tab.click("Show pictures")
+  expect tab.texts(css(".box")) == ["Seed packets on a table"]
+}
+
+test "the switch is off after a reload, and when a draft file is opened in any tab" {
+  tab = with_seed_packets()
+  tab.click("Show pictures")
+  expect tab.is_checked("Show pictures")
+
+  other_draft = json.encode(issue_with(row_of(Picture { address: "b.example/spy.gif" })))
+  match each("reload", "same file", "other file", "other tab") {
+    "reload" => tab.reload()
+    "same file" => open_file(tab, json.encode(issue_with(row_of(seed_packets()))))
+    "other file" => open_file(tab, other_draft)
+    else => open_file(open_tab("/"), other_draft)
+  }
+
+  expect not tab.is_checked("Show pictures") and tab.count(css("img")) == 0
+}
+
+test "only the wide and narrow previews have the switch" {
+  tab = open_tab("/")
+  for (form, has_switch) in [
+    ("Plain text", false), ("Narrow", true), ("HTML", false), ("Wide", true),
+  ] {
+    tab.click(form)
+    expect tab.is_visible("Show pictures") == has_switch
+  }
 }
