@@ -17,12 +17,18 @@ pub view SheetPicture(it: ShownPicture, ...span) {
   </span>
 }
 
+// A Url can't have a backslash, which a browser reads as a slash unless it's after the path.
+fn url_of(address: Str) -> Url? {
+  (place, _) = address.cut_in(ascii_set("?#"))
+  any_url(place.replace(`\`, "/") + address[place.size..].replace(`\`, "%5C"))
+}
+
 type Progress = waiting | arrived | failed
 
 // The box stays until the picture has arrived.
 view Loaded(it: ShownPicture) {
   var progress = Progress.waiting
-  live url = any_url(it.source.text)
+  live url = url_of(it.source.text)
 
   if @url is some(url) and @progress is not :failed {
     <img
