@@ -1,14 +1,17 @@
 // The proof that typed text never becomes markup. It defines a small reader of HTML, which knows
-// nothing of how the bytes were written, and shows that this finds exactly the words and links that
-// went in. None of it is built into the page.
+// nothing of how the bytes were written, and shows that this finds exactly the words, links and
+// pictures that went in. None of it is built into the page.
+import ./address { Address }
 import ./tokens {
-  Attribute, Token, escaped, quoted, tagged, written, written_attribute, written_token,
+  Attribute, Figure, Token, escaped, quoted, tagged, written, written_attribute, written_figure,
+  written_token,
 }
 
-// A link is seen as the bytes of its address, then its words, and then its end.
-pub type Seen = letter(u8) | address(u8) | link_end
+// A link is seen as the bytes of its address, then its words, and then its end. A picture is seen
+// as the bytes of its source, and then its `alt` as words.
+pub type Seen = letter(u8) | address(u8) | link_end | source(u8)
 
-pub type Place = text | tag | address
+pub type Place = text | tag | address | source | alt
 
 pub spec fn read(html: [u8], place: Place) -> List<Seen> {
   decreases html.size
@@ -18,9 +21,11 @@ pub spec fn read(html: [u8], place: Place) -> List<Seen> {
     return read(html[1..], if first == '>' { :text } else { :tag })
   }
 
-  if place is :address and first == '"' { return read(html[1..], :tag) }
+  if place is :source and html.starts_with("\" alt=\"") { return read(html[7..], :alt) }
+  if place is not :text and first == '"' { return read(html[1..], :tag) }
   if place is :text and first == '<' {
     if html.starts_with("<a href=\"") { return read(html[9..], :address) }
+    if html.starts_with("<img src=\"") { return read(html[10..], :source) }
     if html.starts_with("</a>") { return [Seen.link_end] + read(html[4..], :text) }
     return read(html[1..], :tag)
   }
@@ -41,7 +46,11 @@ spec fn first_character(html: [u8]) -> (u8, Int) {
 }
 
 spec fn seen(byte: u8, place: Place) -> Seen {
-  if place is :address { :address(byte) } else { :letter(byte) }
+  match place {
+    :address => :address(byte)
+    :source => :source(byte)
+    else => :letter(byte)
+  }
 }
 
 spec fn spelled(text: [u8], place: Place) -> List<Seen> { text.map(byte => seen(byte, place)) }
@@ -49,17 +58,20 @@ spec fn spelled(text: [u8], place: Place) -> List<Seen> { text.map(byte => seen(
 // What a reader ought to find in a token. Line ends only come between tags, where they don't show.
 pub spec fn meaning(token: Token) -> List<Seen> {
   match token {
-    :wording(wording, _) => match wording.link {
-      some(address) => {
-        spelled(address.text.bytes, :address)
-          + spelled(wording.words.bytes, :text)
-          + [Seen.link_end]
-      }
-      none => spelled(wording.words.bytes, :text)
-    }
+    :wording(wording, _) => in_link(wording.link, spelled(wording.words.bytes, :text))
+    :picture(figure, _) => in_link(figure.link(), in_figure(figure))
     :line_end => [Seen.letter('\n')]
     else => []
   }
+}
+
+spec fn in_link(link: Address?, inside: [Seen]) -> List<Seen> {
+  address = link else return inside
+  spelled(address.text.bytes, :address) + inside + [Seen.link_end]
+}
+
+spec fn in_figure(figure: Figure) -> List<Seen> {
+  spelled(figure.source.text.bytes, :source) + spelled(figure.alt().bytes, :alt)
 }
 
 pub proof fn reads_back(all: [Token]) {
@@ -84,9 +96,17 @@ proof fn token_reads_back(token: Token, rest: [u8]) {
       some(address) => link_reads_back(address.text.bytes, style.bytes, wording.words.bytes, rest)
       none => text_reads_back(wording.words.bytes, :text, rest)
     }
+    :picture(figure, style) => match figure.link() {
+      some(address) => {
+        from_end = "</a>".bytes + rest
+        link_start_reads_back(address.text.bytes, style.bytes, written_figure(figure) + from_end)
+        figure_reads_back(figure, from_end)
+      }
+      none => figure_reads_back(figure, rest)
+    }
     :outlook_start => tag_is_skipped("!--[if mso]".bytes, rest)
     :outlook_end => tag_is_skipped("![endif]--".bytes, rest)
-    :picture(_, _) | :line_end => {}
+    :line_end => {}
   }
 }
 
@@ -100,11 +120,30 @@ proof fn link_reads_back(address: [u8], style: [u8], words: [u8], rest: [u8]) {
   ) == spelled(address, :address) + spelled(words, :text) + [Seen.link_end] + read(rest, :text)
 
   from_end = "</a>".bytes + rest
-  from_words = escaped(words) + from_end
-  from_style = " style=".bytes + quoted(style) + ">".bytes + from_words
   text_reads_back(words, :text, from_end)
-  inside_is_skipped(" style=".bytes + quoted(style), from_words)
+  link_start_reads_back(address, style, escaped(words) + from_end)
+}
+
+proof fn link_start_reads_back(address: [u8], style: [u8], rest: [u8]) {
+  claim read(
+    tagged("a href=".bytes + quoted(address) + " style=".bytes + quoted(style)) + rest,
+    :text,
+  ) == spelled(address, :address) + read(rest, :text)
+
+  from_style = " style=".bytes + quoted(style) + ">".bytes + rest
+  inside_is_skipped(" style=".bytes + quoted(style), rest)
   text_reads_back(address, :address, "\"".bytes + from_style)
+}
+
+proof fn figure_reads_back(figure: Figure, rest: [u8]) {
+  claim read(written_figure(figure) + rest, :text) == in_figure(figure) + read(rest, :text)
+
+  others = figure.attributes.flat_map(written_attribute)
+  from_others = others + ">".bytes + rest
+  from_alt = escaped(figure.alt().bytes) + "\"".bytes + from_others
+  inside_is_skipped(others, rest)
+  text_reads_back(figure.alt().bytes, :alt, "\"".bytes + from_others)
+  text_reads_back(figure.source.text.bytes, :source, "\" alt=\"".bytes + from_alt)
 }
 
 proof fn text_reads_back(text: [u8], place: Place, rest: [u8]) {
@@ -125,6 +164,7 @@ proof fn byte_reads_back(byte: u8, place: Place, rest: [u8]) {
 
 proof fn tag_is_skipped(inside: [u8], rest: [u8]) {
   require not inside.has('>') and not inside.starts_with("a") and not inside.starts_with("/a")
+  require not inside.starts_with("i")
   claim read(tagged(inside) + rest, :text) == read(rest, :text)
 
   inside_is_skipped(inside, rest)
