@@ -42,6 +42,10 @@ pub spec fn said_by_item(item: Item) -> List<Wording> { item.phrases.map(wording
 
 pub spec fn said_by(items: [Item]) -> List<Wording> { items.flat_map(said_by_item) }
 
+pub spec fn pictured_by(items: [Item]) -> List<Source> {
+  items.flat_map(item => if item.image is some(image) { [image.source] } else { [] })
+}
+
 pub spec fn letters_of(said: [Wording]) -> List<Letter> {
   said.flat_map(wording => letters.in_words(wording.words, wording.link))
 }
@@ -61,14 +65,24 @@ pub spec fn said_by_column(column: Column) -> List<Wording> {
 // Columns are read one after another, from the left.
 pub spec fn said_by_band(band: Band) -> List<Wording> { band.columns.flat_map(said_by_column) }
 
+pub spec fn pictured_by_column(column: Column) -> List<Source> {
+  column.blocks.flat_map(block => pictured_by(block))
+}
+
+pub spec fn pictured_by_band(band: Band) -> List<Source> {
+  band.columns.flat_map(pictured_by_column)
+}
+
 pub fn band_of(row: Row) -> Band {
   claim result.row == row.id and letters_of(said_by_band(result)) == typed.in_row(row)
+  claim pictured_by_band(result) == typed.pictures_in_row(row)
 
   Band { row: row.id, tone: row.tone, is_centered: row.is_centered, columns: columns_of(row) }
 }
 
 pub fn columns_of(row: Row) -> List<Column> {
   claim letters_of(result.flat_map(said_by_column)) == typed.in_row(row)
+  claim result.flat_map(pictured_by_column) == typed.pictures_in_row(row)
 
   match row.body {
     :single(block) => [Column { percent: 100, blocks: [block_items(block)] }]
@@ -82,6 +96,7 @@ pub fn columns_of(row: Row) -> List<Column> {
 
 fn column_of(stack: [Entry], percent: Int) -> Column {
   claim letters_of(said_by_column(result)) == typed.in_stack(stack)
+  claim pictured_by_column(result) == typed.pictures_in_stack(stack)
 
   Column { percent, blocks: stack.map(entry => block_items(entry.block)) }
 }
@@ -89,6 +104,7 @@ fn column_of(stack: [Entry], percent: Int) -> Column {
 // A field that's left blank gives no item.
 pub fn block_items(block: Block) -> List<Item> {
   claim letters_of(said_by(result)) == typed.in_block(block)
+  claim pictured_by(result) == typed.pictures_in_block(block)
 
   match block {
     :heading(heading) => {
@@ -158,6 +174,7 @@ fn line(role: Role, text: Str, address: Str = "") -> List<Item> {
 
 fn lines(role: Role, prose: Prose) -> List<Item> {
   claim letters_of(said_by(result)) == typed.in_prose(prose)
+  claim pictured_by(result) == []
 
   var items = List<Item>(), is_tight = false
   all = prose.lines()

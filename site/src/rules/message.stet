@@ -27,6 +27,9 @@ pub type Message {
   claim every index, section in @sections { agree(@markup[index + 1], section) }
   claim tokens.said(@markup[0].tokens) == []
     and tokens.said(@markup[@sections.size + 1].tokens) == []
+  // Nor has it any picture.
+  claim tokens.pictured(@markup[0].tokens) == []
+    and tokens.pictured(@markup[@sections.size + 1].tokens) == []
   claim @markup[0].row is none and @markup[@sections.size + 1].row is none
   // The exports are those rows written out, and nothing else.
   claim @html.pieces.size == @markup.size
@@ -38,7 +41,8 @@ spec fn agree(markup: Markup, section: Section) -> Bool {
   markup.row == section.row and tokens.said(markup.tokens) == plain.said(section.parts)
 }
 
-// Reading the bytes as HTML finds just the words and links of the tokens, whatever was typed.
+// Reading the bytes as HTML finds just the words, links and pictures of the tokens, whatever was
+// typed.
 spec fn is_written_from(piece: Piece, markup: Markup) -> Bool {
   piece.row == markup.row
     and piece.text.bytes == tokens.written(markup.tokens)
@@ -71,6 +75,11 @@ pub fn compose(newsletter: Newsletter) -> Message {
       and letters_of(plain.said(result.sections[index].parts)) == typed.in_row(row)
   }
 
+  // Each row loads the pictures whose addresses were typed in it, and no others.
+  claim every index, row in newsletter.rows.all {
+    tokens.pictured(result.markup[index + 1].tokens) == typed.pictures_in_row(row)
+  }
+
   claim every row in newsletter.rows.all {
     row.is_unsubscribe() == (row.id == result.unsubscribe_row)
   }
@@ -90,6 +99,10 @@ pub fn compose(newsletter: Newsletter) -> Message {
       letters_of(plain.said(section.parts)) == typed.in_row(newsletter.rows.all[index])
     }
 
+    invariant every index in 0..count {
+      tokens.pictured(markup[index + 1].tokens) == typed.pictures_in_row(newsletter.rows.all[index])
+    }
+
     band = band_of(row)
     markup.push(mark_up(band, newsletter))
     sections.push(plain.section(band))
@@ -107,6 +120,7 @@ pub fn compose(newsletter: Newsletter) -> Message {
 
 fn mark_up(band: Band, newsletter: Newsletter) -> Markup {
   claim result.row == band.row and tokens.said(result.tokens) == items.said_by_band(band)
+  claim tokens.pictured(result.tokens) == items.pictured_by_band(band)
 
   nested = layout.lay_out(band)
   cell = if newsletter.merges_wrappers { layout.merge(nested) } else { nested }

@@ -1,10 +1,12 @@
 // Turns the layout into tokens, and puts the frame of a document around them.
-import ./items { Image, Item, Role, said_by, said_by_item, wording_of }
-import ./layout { Cell, Lane, Node, said_by_node, said_by_nodes }
+import ./items { Image, Item, Role, pictured_by, said_by, said_by_item, wording_of }
+import ./layout {
+  Cell, Lane, Node, pictured_by_node, pictured_by_nodes, said_by_node, said_by_nodes,
+}
 import ./prose { Phrase }
 import ./styles { Look }
 import ./theme { Theme }
-import ./tokens { Attribute, Figure, Name, Tag, Token, said }
+import ./tokens { Attribute, Figure, Name, Tag, Token, pictured, said }
 
 // A table's role tells screen readers that it's only for layout.
 const table_attributes: List<Attribute> = [
@@ -19,6 +21,7 @@ const caption_gap = 6
 // Outlook ignores max-width, so it alone gets a table of a fixed width around the sheet.
 pub fn frame_start(theme: Theme) -> List<Token> {
   claim said(result) == []
+  claim pictured(result) == []
 
   backdrop = "background:{theme.palette.backdrop}"
   [
@@ -45,6 +48,7 @@ pub fn frame_start(theme: Theme) -> List<Token> {
 
 pub fn frame_end() -> List<Token> {
   claim said(result) == []
+  claim pictured(result) == []
 
   table_end: List<Token> = [:close(:td), :close(:tr), :close(:table)]
   [Token.close(:table)]
@@ -56,18 +60,21 @@ pub fn frame_end() -> List<Token> {
 // One row of the sheet, on a line of its own.
 pub fn row(cell: Cell, look: Look) -> List<Token> {
   claim said(result) == said_by_nodes(cell.children)
+  claim pictured(result) == pictured_by_nodes(cell.children)
 
   table_row("{padding_of(cell)};{look.row()}", nodes_tokens(cell.children, look)) + [:line_end]
 }
 
 fn nodes_tokens(nodes: [Node], look: Look) -> List<Token> {
   claim said(result) == said_by_nodes(nodes)
+  claim pictured(result) == pictured_by_nodes(nodes)
 
   nodes.flat_map(node => node_tokens(node, look))
 }
 
 fn node_tokens(node: Node, look: Look) -> List<Token> {
   claim said(result) == said_by_node(node)
+  claim pictured(result) == pictured_by_node(node)
 
   match node {
     :items(block) => block_tokens(block, look)
@@ -78,6 +85,8 @@ fn node_tokens(node: Node, look: Look) -> List<Token> {
 
 fn cells_tokens(cells: [Cell], look: Look) -> List<Token> {
   claim said(result) == cells.flat_map(cell => cell.children.flat_map(it => said_by_node(it)))
+  claim pictured(result)
+    == cells.flat_map(cell => cell.children.flat_map(it => pictured_by_node(it)))
 
   var all = List<Token>()
   for cell in cells {
@@ -89,6 +98,8 @@ fn cells_tokens(cells: [Cell], look: Look) -> List<Token> {
 
 fn lanes_tokens(lanes: [Lane], look: Look) -> List<Token> {
   claim said(result) == lanes.flat_map(lane => lane.children.flat_map(it => said_by_node(it)))
+  claim pictured(result)
+    == lanes.flat_map(lane => lane.children.flat_map(it => pictured_by_node(it)))
 
   var all = List<Token>()
   for lane in lanes {
@@ -101,6 +112,7 @@ fn lanes_tokens(lanes: [Lane], look: Look) -> List<Token> {
 // Outlook can't put divs side by side, so it alone gets a table with a cell around each.
 fn lane_tokens(lane: Lane, look: Look) -> List<Token> {
   claim said(result) == said_by_nodes(lane.children)
+  claim pictured(result) == pictured_by_nodes(lane.children)
 
   for_outlook([:open(:td, [attribute(:width, "{lane.percent}%"), attribute(:valign, "top")])])
     + element(:div, [style(styles.lane(lane.percent))], nodes_tokens(lane.children, look))
@@ -109,6 +121,7 @@ fn lane_tokens(lane: Lane, look: Look) -> List<Token> {
 
 fn outlook_table(lanes: [Token]) -> List<Token> {
   claim said(result) == said(lanes)
+  claim pictured(result) == pictured(lanes)
 
   for_outlook([:open(:table, wide_table_attributes), :open(:tr, [])])
     + lanes
@@ -117,6 +130,7 @@ fn outlook_table(lanes: [Token]) -> List<Token> {
 
 fn block_tokens(block: [Item], look: Look) -> List<Token> {
   claim said(result) == said_by(block)
+  claim pictured(result) == pictured_by(block)
 
   var all = List<Token>()
   for index, item in block {
@@ -140,6 +154,7 @@ fn gap_above(block: [Item], index: Size) -> Int {
 // Outlook can crop a picture to that.
 fn picture_tokens(image: Image, description: Phrase?, look: Look) -> List<Token> {
   claim said(result) == if description is some(phrase) { [wording_of(phrase)] } else { [] }
+  claim pictured(result) == [image.source]
 
   pixels = layout.text_width(styles.sheet_width, look.column_percent) * image.width.percent / 100
   figure = Figure {
@@ -153,6 +168,7 @@ fn picture_tokens(image: Image, description: Phrase?, look: Look) -> List<Token>
 
 fn item_tokens(item: Item, gap: Int, look: Look) -> List<Token> {
   claim said(result) == said_by_item(item)
+  claim pictured(result) == []
 
   words = item.phrases.flat_map(phrase => phrase_tokens(phrase, look.link(item.role)))
   if item.role is :button {
@@ -175,6 +191,7 @@ table tag_for(role: Role) -> Tag {
 // The padding is the link's, so that all of the button can be pressed. Outlook only pads cells.
 fn button(words: [Token], is_linked: Bool, look: Look) -> List<Token> {
   claim said(result) == said(words)
+  claim pictured(result) == pictured(words)
 
   padding = if is_linked { "mso-padding-alt" } else { "padding" }
   alignment: List<Attribute> = if look.is_centered { [attribute(:align, "center")] } else { [] }
@@ -184,6 +201,7 @@ fn button(words: [Token], is_linked: Bool, look: Look) -> List<Token> {
 
 fn phrase_tokens(phrase: Phrase, link_style: Str) -> List<Token> {
   claim said(result) == [wording_of(phrase)]
+  claim pictured(result) == []
 
   words: List<Token> = [:wording(wording_of(phrase), link_style)]
   if phrase.is_bold { element(:b, [], words) } else { words }
@@ -191,20 +209,24 @@ fn phrase_tokens(phrase: Phrase, link_style: Str) -> List<Token> {
 
 fn table_row(cell_style: Str, inside: [Token]) -> List<Token> {
   claim said(result) == said(inside)
+  claim pictured(result) == pictured(inside)
 
   element(:tr, [], element(:td, [style(cell_style)], inside))
 }
 
 fn element(tag: Tag, attributes: [Attribute], inside: [Token]) -> List<Token> {
   claim said(result) == said(inside)
+  claim pictured(result) == pictured(inside)
 
   [Token.open(tag, attributes)] + inside + [Token.close(tag)]
 }
 
-// No words are ever hidden from other mail programs.
+// No words or pictures are ever hidden from other mail programs.
 fn for_outlook(inside: [Token]) -> List<Token> {
   proved require said(inside) == []
+  proved require pictured(inside) == []
   claim said(result) == []
+  claim pictured(result) == []
 
   [Token.outlook_start] + inside + [Token.outlook_end]
 }

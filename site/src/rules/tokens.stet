@@ -50,6 +50,10 @@ pub spec fn said(tokens: [Token]) -> List<Wording> {
   })
 }
 
+pub spec fn pictured(tokens: [Token]) -> List<Source> {
+  tokens.flat_map(token => if token is :picture(figure, _) { [figure.source] } else { [] })
+}
+
 pub fn write(tokens: [Token]) -> Text {
   claim result.bytes == written(tokens)
 

@@ -6,6 +6,7 @@ import ./blocks { Block, Entry, Unsubscribe }
 import ./letters { Letter, lines_of, shown, spelled, unless_blank }
 import ./prose { Prose }
 import ./rows { Row }
+import ./source { Source }
 
 // Columns are read one after another, from the left.
 pub spec fn in_row(row: Row) -> List<Letter> {
@@ -63,4 +64,25 @@ pub spec fn in_prose(prose: Prose) -> List<Letter> { in_lines(letters.typed_in(p
 // A longer text loses only its line ends and its blank lines.
 spec fn in_lines(text: [Letter]) -> List<Letter> {
   lines_of(text).flat_map(line => unless_blank(line))
+}
+
+// The pictures that a row should load, which are those with a usable address.
+pub spec fn pictures_in_row(row: Row) -> List<Source> {
+  match row.body {
+    :single(block) => pictures_in_block(block)
+    :columns(columns) => columns.stacks.flat_map(stack => pictures_in_stack(stack))
+    :unsubscribe(_) => []
+  }
+}
+
+pub spec fn pictures_in_stack(stack: [Entry]) -> List<Source> {
+  stack.flat_map(entry => pictures_in_block(entry.block))
+}
+
+pub spec fn pictures_in_block(block: Block) -> List<Source> {
+  if block is :picture(picture) and Source.read(picture.address) is some(source) {
+    [source]
+  } else {
+    []
+  }
 }
