@@ -59,7 +59,13 @@ spec fn spelled(text: [u8], place: Place) -> List<Seen> { text.map(byte => seen(
 pub spec fn meaning(token: Token) -> List<Seen> {
   match token {
     :wording(wording, _) => in_link(wording.link, spelled(wording.words.bytes, :text))
-    :picture(figure, _) => in_link(figure.link(), in_figure(figure))
+    :picture(figure, _) => {
+      source = spelled(figure.source.text.bytes, :source)
+      match figure.description {
+        some(wording) => in_link(wording.link, source + spelled(wording.words.bytes, :alt))
+        none => source
+      }
+    }
     :line_end => [Seen.letter('\n')]
     else => []
   }
@@ -68,10 +74,6 @@ pub spec fn meaning(token: Token) -> List<Seen> {
 spec fn in_link(link: Address?, inside: [Seen]) -> List<Seen> {
   address = link else return inside
   spelled(address.text.bytes, :address) + inside + [Seen.link_end]
-}
-
-spec fn in_figure(figure: Figure) -> List<Seen> {
-  spelled(figure.source.text.bytes, :source) + spelled(figure.alt().bytes, :alt)
 }
 
 pub proof fn reads_back(all: [Token]) {
@@ -136,7 +138,10 @@ proof fn link_start_reads_back(address: [u8], style: [u8], rest: [u8]) {
 }
 
 proof fn figure_reads_back(figure: Figure, rest: [u8]) {
-  claim read(written_figure(figure) + rest, :text) == in_figure(figure) + read(rest, :text)
+  claim read(written_figure(figure) + rest, :text)
+    == spelled(figure.source.text.bytes, :source)
+      + spelled(figure.alt().bytes, :alt)
+      + read(rest, :text)
 
   others = figure.attributes.flat_map(written_attribute)
   from_others = others + ">".bytes + rest
