@@ -170,7 +170,7 @@ fn item_tokens(item: Item, gap: Int, look: Look) -> List<Token> {
   claim said(result) == said_by_item(item)
   claim pictured(result) == []
 
-  words = item.phrases.flat_map(phrase => phrase_tokens(phrase, look.link(item.role)))
+  words = phrases_tokens(item.phrases, look.link(item.role))
   if item.role is :button {
     return button(words, item.phrases.any(it => it.link is not none), look)
   }
@@ -197,6 +197,16 @@ fn button(words: [Token], is_linked: Bool, look: Look) -> List<Token> {
   alignment: List<Attribute> = if look.is_centered { [attribute(:align, "center")] } else { [] }
   cell_style = "{look.item(:button)};{padding}:{styles.button_padding}"
   element(:table, table_attributes + alignment, table_row(cell_style, words))
+}
+
+fn phrases_tokens(phrases: [Phrase], link_style: Str) -> List<Token> {
+  claim said(result) == phrases.map(wording_of)
+  claim pictured(result) == []
+
+  var all = List<Token>()
+  for phrase in phrases { all += phrase_tokens(phrase, link_style) }
+
+  all
 }
 
 fn phrase_tokens(phrase: Phrase, link_style: Str) -> List<Token> {
