@@ -99,6 +99,7 @@ pub fn compose(newsletter: Newsletter) -> Message {
       letters_of(plain.said(section.parts)) == typed.in_row(newsletter.rows.all[index])
     }
 
+    // They load the pictures that were typed in them.
     invariant every index in 0..count {
       tokens.pictured(markup[index + 1].tokens) == typed.pictures_in_row(newsletter.rows.all[index])
     }
