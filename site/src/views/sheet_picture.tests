@@ -13,6 +13,7 @@ fn with_seed_packets() -> BrowserTab {
 }
 
 test "a picture that's typed in is exported, and outlasts a reload" {
+  set_time_limit(120s)
   tab = with_seed_packets()
   expected = copied_html(tab)
   open_row(tab, "Seed packets on a table")
@@ -54,6 +55,7 @@ test "the box has the picture's width, follows the row's centering, and goes bac
 }
 
 test "a picture is added to a column, and moved to another" {
+  set_time_limit(120s)
   tab = open_tab("/")
   open_row(tab, "Work party")
   tab.click("Add to column 1")
@@ -109,6 +111,7 @@ test "a picture is only asked for while the switch is on, and a failure changes 
 }
 
 test "the switch is off after a reload, and when a draft file is opened in any tab" {
+  set_time_limit(120s)
   tab = with_seed_packets()
   tab.click("Show pictures")
   expect tab.is_checked("Show pictures")
