@@ -1,7 +1,7 @@
-// An edition as it's exported, which remembers the row that each of its bytes came from.
+// An edition as it's exported, which remembers the rows that each of its bytes came from.
 
-// A piece with no row is part of the frame around the rows.
-pub data Piece { row: Int? = none, text: Text }
+// Several rows may share a piece. One with no rows is part of the frame around them.
+pub data Piece { rows: List<Int> = [], text: Text }
 
 pub spec fn joined(pieces: [Piece]) -> [u8] { pieces.flat_map(piece => piece.text.bytes) }
 
@@ -30,7 +30,7 @@ pub fn Edition.byte_count(self) -> Size {
 }
 
 pub fn Edition.size_of(self, row: Int) -> Int {
-  @pieces.sum(piece => if piece.row == row { piece.text.size } else { 0 })
+  @pieces.sum(piece => if piece.rows.has(row) { piece.text.size } else { 0 })
 }
 
 // How many bytes of the export come before this piece.
@@ -58,11 +58,11 @@ pub fn Edition.split_at(self, limit: Int) -> (Str, Str) {
 // Whether cutting the export off after `limit` bytes would lose any of this row.
 pub fn Edition.cuts(self, row: Int, limit: Int) -> Bool {
   claim result == any index, piece in @pieces {
-    piece.row == row and joined(@pieces[..index + 1]).size > limit
+    piece.rows.has(row) and joined(@pieces[..index + 1]).size > limit
   }
 
   for index, piece in @pieces {
-    if piece.row == row and @ends[index] > limit { return true }
+    if piece.rows.has(row) and @ends[index] > limit { return true }
   }
 
   false
@@ -72,7 +72,7 @@ pub fn Edition.cuts(self, row: Int, limit: Int) -> Bool {
 pub spec fn arrives(edition: Edition, row: Int, limit: Int) -> Bool {
   every index, piece in edition.pieces {
     start = joined(edition.pieces[..index]).size
-    if piece.row == row {
+    if piece.rows.has(row) {
       appears_at(edition.text.bytes, piece.text.bytes, start) and start + piece.text.size <= limit
     }
   }

@@ -2,10 +2,10 @@
 fn example() -> Edition {
   Edition([
     Piece { text: "<>" },
-    Piece { row: 1, text: "olé" },
-    Piece { row: 2, text: "🌱" },
+    Piece { rows: [1], text: "olé" },
+    Piece { rows: [2], text: "🌱" },
     Piece { text: "\n" },
-    Piece { row: 2, text: "ok" },
+    Piece { rows: [2], text: "ok" },
     Piece { text: "." },
   ])
 }
@@ -19,6 +19,12 @@ test "sizes and positions are in bytes, and not in characters" {
 test "a row that ends exactly at the limit isn't cut" {
   expect example().cuts(1, 5) and not example().cuts(1, 6)
   expect example().cuts(2, 12) and not example().cuts(2, 13)
+}
+
+test "a piece that's shared is cut from each of its rows, and from no other" {
+  edition = Edition([Piece { rows: [2], text: "a" }, Piece { rows: [1, 3], text: "bc" }])
+  expect [1, 2, 3].map(row => edition.cuts(row, 2)) == [true, false, true]
+  expect [1, 2, 3].all(row => not edition.cuts(row, 3))
 }
 
 test "a limit keeps each character that fits whole, and no more" {

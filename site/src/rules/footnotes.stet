@@ -15,11 +15,11 @@ pub fn print(sections: [Section]) -> List<Piece> {
     invariant notes == sections[..index].flat_map(notes_of) and pieces.size == index
     invariant every done, piece in pieces { is_body(piece, sections, done) }
 
-    pieces.push(Piece { row: section.row, text: print_section(section, edit notes) })
+    pieces.push(Piece { rows: [section.row], text: print_section(section, edit notes) })
   }
 
   pieces + List.filled_by(notes.size, index => Piece {
-    row: notes[index].row,
+    rows: [notes[index].row],
     text: "[{index + 1}] {notes[index].address.text}\n",
   })
 }
@@ -77,7 +77,7 @@ pub spec fn is_printout(pieces: [Piece], sections: [Section]) -> Bool {
     and every index in 0..sections.size { is_body(pieces[index], sections, index) }
     and every index, note in notes {
       piece = pieces[sections.size + index]
-      piece.row == note.row and piece.text == "[{index + 1}] {note.address.text}\n"
+      piece.rows == [note.row] and piece.text == "[{index + 1}] {note.address.text}\n"
     }
 }
 
@@ -85,7 +85,8 @@ spec fn is_body(piece: Piece, sections: [Section], index: Int) -> Bool {
   require 0 <= index < sections.size
 
   links_before = sections[..index].flat_map(notes_of).size
-  piece.row == sections[index].row and is_numbered(piece.text, sections[index].parts, links_before)
+  piece.rows == [sections[index].row]
+    and is_numbered(piece.text, sections[index].parts, links_before)
 }
 
 spec fn is_numbered(printed: Str, parts: [Part], links_before: Int) -> Bool {

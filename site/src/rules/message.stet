@@ -12,7 +12,7 @@ import ./tokens { Token }
 import ./typed
 
 // The tokens of one row, or of one end of the frame.
-pub data Markup { row: Int? = none, tokens: List<Token> }
+pub data Markup { rows: List<Int> = [], tokens: List<Token> }
 
 // `markup` has the start of the frame, then the rows, and then its end. `sections` has the rows.
 pub type Message {
@@ -30,7 +30,7 @@ pub type Message {
   // Nor has it any picture.
   claim tokens.pictured(@markup[0].tokens) == []
     and tokens.pictured(@markup[@sections.size + 1].tokens) == []
-  claim @markup[0].row is none and @markup[@sections.size + 1].row is none
+  claim @markup[0].rows == [] and @markup[@sections.size + 1].rows == []
   // The exports are those rows written out, and nothing else.
   claim @html.pieces.size == @markup.size
   claim every index, piece in @html.pieces { is_written_from(piece, @markup[index]) }
@@ -38,13 +38,13 @@ pub type Message {
   claim any section in @sections { section.row == @unsubscribe_row }
 
 spec fn agree(markup: Markup, section: Section) -> Bool {
-  markup.row == section.row and tokens.said(markup.tokens) == plain.said(section.parts)
+  markup.rows == [section.row] and tokens.said(markup.tokens) == plain.said(section.parts)
 }
 
 // Reading the bytes as HTML finds just the words, links and pictures of the tokens, whatever was
 // typed.
 spec fn is_written_from(piece: Piece, markup: Markup) -> Bool {
-  piece.row == markup.row
+  piece.rows == markup.rows
     and piece.text.bytes == tokens.written(markup.tokens)
     and reading.read(piece.text.bytes, :text) == markup.tokens.flat_map(reading.meaning)
 }
@@ -120,19 +120,19 @@ pub fn compose(newsletter: Newsletter) -> Message {
 }
 
 fn mark_up(band: Band, newsletter: Newsletter) -> Markup {
-  claim result.row == band.row and tokens.said(result.tokens) == items.said_by_band(band)
+  claim result.rows == [band.row] and tokens.said(result.tokens) == items.said_by_band(band)
   claim tokens.pictured(result.tokens) == items.pictured_by_band(band)
 
   nested = layout.lay_out(band)
   cell = if newsletter.merges_wrappers { layout.merge(nested) } else { nested }
-  Markup { row: band.row, tokens: tables.row(cell, Look(newsletter.theme, band)) }
+  Markup { rows: [band.row], tokens: tables.row(cell, Look(newsletter.theme, band)) }
 }
 
 fn write(markup: Markup) -> Piece {
   claim is_written_from(result, markup)
 
   proof reading.reads_back(markup.tokens)
-  Piece { row: markup.row, text: tokens.write(markup.tokens) }
+  Piece { rows: markup.rows, text: tokens.write(markup.tokens) }
 }
 
 pub fn Message.loses_unsubscribe(self, limit: Limit) -> Bool {

@@ -39,7 +39,7 @@ pub fn fate_of_row(html: Edition, position: Size, limit: Limit) -> Fate {
   }
 
   (start, end) = (html.start_of(position + 1), html.start_of(position + 2))
-  is_last = html.pieces[position + 2].row is none
+  is_last = html.pieces[position + 2].rows.is_empty()
   if limit >= (if is_last { html.byte_count() } else { end }) { return :kept }
   if limit >= start or position == 0 { :cut(limit - start) } else { :lost }
 }

@@ -73,8 +73,8 @@ view Ruler() {
       for index, piece in draft.editions.html.pieces key index {
         <span
           class="piece"
-          class.frame={piece.row is none}
-          class.open={piece.row is not none and piece.row == draft.open_row}
+          class.frame={piece.rows.is_empty()}
+          class.open={draft.open_row is some(id) and piece.rows.has(id)}
           style.width="{percent(piece.text.size, @scale)}%"
         ></span>
       }

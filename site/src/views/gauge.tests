@@ -74,3 +74,10 @@ test "the bar is to scale, and the scissors stay under the pointer" {
   expect (tab.bounding_box(css(".beyond")).x - tab.bounding_box("Drag the limit").x - 200.0).abs()
     < 2.0
 }
+
+test "the ruler picks out the frame, and the row that's open" {
+  tab = open_tab("/")
+  expect tab.count(css(".piece.frame")) == 2 and tab.count(css(".piece.open")) == 0
+  open_row(tab, "Book a table")
+  expect tab.count(css(".piece.open")) == 1 and tab.count(css(".piece.open:nth-child(4)")) == 1
+}
