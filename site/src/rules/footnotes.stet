@@ -1,35 +1,42 @@
-// Prints the plain edition, with a number after each link and the addresses listed at the end.
+// Prints the plain edition, with a number after each link and each address listed once at the end.
 import ./address { Address }
 import ./edition { Piece }
 import ./plain { Part, Section }
 import ./words { first_break, next_break }
 
-pub data Footnote { row: Int, address: Address }
+// Each address, in the order of its first link, with the row of each link to it.
+type Footnotes = Map<Address, List<Int>>
 
 // The text of each section, and then a line for each footnote.
 pub fn print(sections: [Section]) -> List<Piece> {
   claim is_printout(result, sections)
 
-  var pieces = List<Piece>(), notes = List<Footnote>()
-  for index, section in sections {
-    invariant notes == sections[..index].flat_map(notes_of) and pieces.size == index
-    invariant every done, piece in pieces { is_body(piece, sections, done) }
-
-    pieces.push(Piece { rows: [section.row], text: print_section(section, edit notes) })
-  }
-
-  pieces + List.filled_by(notes.size, index => Piece {
-    rows: [notes[index].row],
-    text: "[{index + 1}] {notes[index].address.text}\n",
+  notes = gather(sections)
+  bodies =
+    sections.map(section => Piece { rows: [section.row], text: print_section(section, notes) })
+  bodies + List.filled_by(notes.size, index => Piece {
+    rows: notes.value_at(index),
+    text: "[{index + 1}] {notes.key_at(index).text}\n",
   })
 }
 
-fn print_section(section: Section, edit notes: List<Footnote>) -> Text {
-  claim notes == old notes + notes_of(section)
-  claim is_numbered(result, section.parts, old notes.size)
+fn gather(sections: [Section]) -> Footnotes {
+  var notes = Footnotes()
+  for section in sections {
+    for part in section.parts {
+      if part is :wording(wording) and wording.link is some(address) {
+        notes.get_or_insert(address, []).push(section.row)
+      }
+    }
+  }
 
-  links_before = notes.size
-  var text = List<Char>(), ends = List<Int>()
+  notes
+}
+
+fn print_section(section: Section, notes: Footnotes) -> Text {
+  claim is_numbered(result, section.parts, notes.keys())
+
+  var text = List<Char>(), ends = List<Int>(), numbers = List<Int>()
   for index, part in section.parts {
     invariant text == unnumbered(section.parts[..index])
     invariant ends == link_ends(section.parts[..index])
@@ -39,67 +46,86 @@ fn print_section(section: Section, edit notes: List<Footnote>) -> Text {
       :wording(wording) => {
         text += wording.words.char_list()
         if wording.link is some(address) {
-          notes.push(Footnote { row: section.row, address })
+          position = notes.position(address) else panic("every address has been gathered")
+          numbers.push(position + 1)
           ends.push(text.size)
         }
       }
     }
   }
 
-  add_numbers(text, ends, links_before)
+  add_numbers(text, ends, numbers)
 }
 
 // If a link ends inside a word, its number waits for the word's end.
-fn add_numbers(text: [Char], ends: [Int], links_before: Size) -> Text {
-  proved require are_in_order(ends, text.size)
-  claim utf8_chars(result.bytes) == with_numbers(text, ends, links_before, text.size)
+fn add_numbers(text: [Char], ends: [Int], numbers: [Int]) -> Text {
+  proved require are_in_order(ends, text.size) and numbers.size == ends.size
+  claim utf8_chars(result.bytes) == with_numbers(text, ends, numbers, text.size)
 
   var printed = "", done = 0
   for index, end in ends {
     invariant done == if index == 0 { 0 } else { first_break(text, ends[index - 1]) }
-    invariant utf8_chars(printed.bytes) == with_numbers(text, ends[..index], links_before, done)
+    invariant utf8_chars(printed.bytes) == with_numbers(text, ends[..index], numbers, done)
 
     place = next_break(text, max(end, done))
     prove place == first_break(text, end)
     printed.add(Text.from_chars(text[done..place]))
-    printed.add(" [{links_before + index + 1}]")
+    printed.add(" [{numbers[index]}]")
     done = place
   }
 
   printed + Text.from_chars(text[done..])
 }
 
-// The rest of this file says what a printout is, for the claims. The nth link is marked [n], and
-// the nth footnote is its address.
+// The rest of this file says what a printout is, for the claims. The nth footnote is the nth
+// address to be linked, and each link to that address is marked [n].
 pub spec fn is_printout(pieces: [Piece], sections: [Section]) -> Bool {
-  notes = sections.flat_map(notes_of)
-  pieces.size == sections.size + notes.size
-    and every index in 0..sections.size { is_body(pieces[index], sections, index) }
-    and every index, note in notes {
+  listed = listed_for(sections)
+  pieces.size == sections.size + listed.size
+    and every index, section in sections {
+      pieces[index].rows == [section.row] and is_numbered(pieces[index].text, section.parts, listed)
+    }
+    and every index, address in listed {
       piece = pieces[sections.size + index]
-      piece.rows == [note.row] and piece.text == "[{index + 1}] {note.address.text}\n"
+      piece.rows == rows_linking_to(address, sections)
+        and piece.text == "[{index + 1}] {address.text}\n"
     }
 }
 
-spec fn is_body(piece: Piece, sections: [Section], index: Int) -> Bool {
-  require 0 <= index < sections.size
-
-  links_before = sections[..index].flat_map(notes_of).size
-  piece.rows == [sections[index].row]
-    and is_numbered(piece.text, sections[index].parts, links_before)
+spec fn listed_for(sections: [Section]) -> List<Address> {
+  without_repeats(sections.flat_map(section => addresses_in(section.parts)))
 }
 
-spec fn is_numbered(printed: Str, parts: [Part], links_before: Int) -> Bool {
+spec fn without_repeats(addresses: [Address]) -> List<Address> {
+  last = addresses.last() else return []
+  earlier = without_repeats(addresses[..addresses.size - 1])
+  if earlier.has(last) { earlier } else { earlier + [last] }
+}
+
+spec fn rows_linking_to(address: Address, sections: [Section]) -> List<Int> {
+  sections.flat_map(
+    section => addresses_in(section.parts).filter(it => it == address).map(_ => section.row)
+  )
+}
+
+spec fn is_numbered(printed: Str, parts: [Part], listed: [Address]) -> Bool {
   text = unnumbered(parts)
-  utf8_chars(printed.bytes) == with_numbers(text, link_ends(parts), links_before, text.size)
+  numbers = addresses_in(parts).map(address => number_of(address, listed))
+  utf8_chars(printed.bytes) == with_numbers(text, link_ends(parts), numbers, text.size)
+}
+
+spec fn number_of(address: Address, listed: [Address]) -> Int {
+  if listed.find(address) is some(index) { index + 1 } else { 0 }
 }
 
 // The text as far as `to`, with each link's number at the first place that doesn't split a word.
-spec fn with_numbers(text: [Char], ends: [Int], links_before: Int, to: Int) -> List<Int> {
+spec fn with_numbers(text: [Char], ends: [Int], numbers: [Int], to: Int) -> List<Int> {
+  require ends.size <= numbers.size
+
   end = ends.last() else return codes(text, 0, to)
   place = first_break(text, end)
-  with_numbers(text, ends[..ends.size - 1], links_before, place)
-    + utf8_chars(" [{links_before + ends.size}]".bytes)
+  with_numbers(text, ends[..ends.size - 1], numbers, place)
+    + utf8_chars(" [{numbers[ends.size - 1]}]".bytes)
     + codes(text, place, to)
 }
 
@@ -115,7 +141,7 @@ spec fn unnumbered(parts: [Part]) -> List<Char> {
 }
 
 spec fn link_ends(parts: [Part]) -> List<Int> {
-  claim are_in_order(result, unnumbered(parts).size)
+  claim are_in_order(result, unnumbered(parts).size) and result.size == addresses_in(parts).size
 
   last = parts.last() else return []
   earlier = link_ends(parts[..parts.size - 1])
@@ -128,13 +154,9 @@ spec fn are_in_order(ends: [Int], size: Int) -> Bool {
 
 spec fn is_link(part: Part) -> Bool { part is :wording(wording) and wording.link is not none }
 
-spec fn notes_of(section: Section) -> List<Footnote> { notes_in(section.parts, section.row) }
-
-spec fn notes_in(parts: [Part], row: Int) -> List<Footnote> {
-  require Int.min_value() <= row <= Int.max_value()
-
+spec fn addresses_in(parts: [Part]) -> List<Address> {
   parts.flat_map(part => if part is :wording(wording) and wording.link is some(address) {
-    [Footnote { row, address }]
+    [address]
   } else {
     []
   })

@@ -42,7 +42,7 @@ test "each kind of block has a plain form" {
     """
 }
 
-test "every link gets the next number, and words with no address get none" {
+test "every new address gets the next number, and words with no address get none" {
   var body = Prose("Our map.")
   link = body.add_link(Stretch { from: 4, to: 7 })
   body.set_address(link, "b.org/?x&y")
@@ -58,11 +58,10 @@ test "every link gets the next number, and words with no address get none" {
 
     Our map [2].
 
-    Join now [3]
+    Join now [1]
 
     [1] https://a.org
     [2] https://b.org/?x&y
-    [3] https://a.org
 
     """
 }
@@ -140,7 +139,7 @@ test "wherever links and bold start and stop, no number is inside a word or any 
 
     if start is some(from) and not body.words_in(Stretch { from, to: at }).is_blank() {
       link = body.add_link(Stretch { from, to: at })
-      body.set_address(link, "a.org")
+      body.set_address(link, "a.org/{link % 3}")
     }
 
     start = if change is :link { at } else { none }
@@ -150,7 +149,7 @@ test "wherever links and bold start and stop, no number is inside a word or any 
   for unit in units {
     expected.add(unit)
     for index, link in body.links {
-      if done < link.over.to <= done + unit.char_count() { expected.add(" [{index + 1}]") }
+      if done < link.over.to <= done + unit.char_count() { expected.add(" [{index % 3 + 1}]") }
     }
 
     done += unit.char_count()

@@ -1,6 +1,6 @@
 // These read the exports back with Stet's HTML tokenizer, which shares no code with the writer.
 import html
-import ./blocks { Quote, Unsubscribe }
+import ./blocks { Button, Quote, Unsubscribe }
 import ./recipes { Recipe }
 import ./rows { Row, Rows }
 
@@ -40,15 +40,19 @@ fn read_html(markup: Str) -> List<Text> {
 }
 
 // Replaces each footnote's number with its address, and leaves out bullets and underlines. Also
-// checks that the numbers count up from 1, and that each is used once.
+// checks that the numbers count up from 1, that each is used, and first used in its turn, and that
+// no address is listed twice.
 fn read_plain(text: Str) -> List<Text> {
   (body, notes) = text.cut_last_text("\n\n")
-  var shown = "", rest = body
+  var shown = "", rest = "{body}", listed = Set<Text>()
   for index, note in (notes else "").lines() {
     address = note.strip_prefix("[{index + 1}] ") else panic("a footnote is out of order")
-    (before, some(after)) = rest.cut_text(" [{index + 1}]") else panic("a number is missing")
+    expect listed.add(address)
+
+    number = " [{index + 1}]"
+    (before, some(after)) = rest.cut_text(number) else panic("a number is missing")
     shown.add("{before}→{address}⟧")
-    rest = after
+    rest = after.replace(number, "→{address}⟧")
   }
 
   shown.add(rest)
@@ -133,4 +137,19 @@ test "there's a warning if only the plain edition's unsubscribe footnote is cut"
   all.insert(1, Row { body: :single(:quote(Quote { words: "dig ".repeat(1000) })) })
   message = compose(Newsletter { rows: all })
   expect message.loses_unsubscribe(3000) and not message.html.cuts(all.unsubscribe_id(), 3000)
+}
+
+test "a footnote that the unsubscribe block shares counts, whichever row linked to it first" {
+  var all = only_unsubscribe()
+  all.insert(1, Row { body: :single(:quote(Quote { words: "dig ".repeat(1000) })) })
+  all.insert(2, Row { body: :single(:button(Button { label: "Book", address: "a.org/swap" })) })
+  leave = Button { label: "Leave", address: "a.org/stop" }
+  all.insert(each(0, 1), Row { body: :single(:button(leave)) })
+  message = compose(Newsletter { rows: all })
+
+  // The last footnote isn't one that the block needs.
+  expect message.plain.text.ends_with("\n\n[1] https://a.org/stop\n[2] https://a.org/swap\n")
+  end = message.plain.byte_count() - "[2] https://a.org/swap\n".size
+  expect not message.html.cuts(all.unsubscribe_id(), end - 1)
+  expect message.loses_unsubscribe(end - 1) and not message.loses_unsubscribe(end)
 }

@@ -123,7 +123,7 @@ fn Prose.lay_over(edit self, link: Link) {
     + @links_within(Stretch { from: link.over.to, to: @text.char_count() })
 }
 
-// Part of a link that's put back beside the rest doesn't get a footnote of its own.
+// Part of a link that's put back beside the rest doesn't become a link of its own.
 fn Prose.join_links_at(edit self, seam: Size) {
   claim @text == old @text
   claim every at in 0..@text.char_count() { @address_at(at) == (old self).address_at(at) }

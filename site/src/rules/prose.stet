@@ -79,7 +79,7 @@ pub fn Prose.retype(edit self, text: Str, typed: Stretch) {
 
 fn Prose.is_bold_at(self, position: Int) -> Bool { @bold.any(part => part.has(position)) }
 
-// A link is bold as a whole or not at all, so that it stays one link with one footnote.
+// A link is bold as a whole or not at all, so that it stays one link with one number.
 fn Prose.looks_bold_at(self, position: Int) -> Bool {
   @is_bold_at(@link_around(position)?.from else position)
 }

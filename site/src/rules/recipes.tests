@@ -30,7 +30,7 @@ pub table Gap | text: Str {
   blank_line  | "\r\n \n"
 }
 
-pub type Target = whole | site | mailbox | merge_tag | blank | script | two_words
+pub type Target = whole | site | repeated | mailbox | merge_tag | blank | script | two_words
 
 // What's typed in a field of one line, or a part of a longer text.
 pub data Snippet {
@@ -121,7 +121,7 @@ fn Typist.block(edit self, recipe: BlockRecipe) -> Block {
 fn Typist.picture(edit self, source: Snippet, description: Snippet) -> Picture {
   (address, loads) = @address(source)
   (link, leads_to) = @address(description)
-  if source.target is not some(:whole | :site) {
+  if source.target is not some(:whole | :site | :repeated) {
     return Picture { address, description: @field(description, leads_to), link }
   }
 
@@ -177,12 +177,17 @@ fn Typist.prose(edit self, snippets: [Snippet]) -> Prose {
 }
 
 // What's typed as the address, and where that should lead. The number tells links apart.
+// A `repeated` link leads to one of three pages, each of which is typed in two ways.
 fn Typist.address(edit self, snippet: Snippet) -> (Text, Text?) {
   @link_count += 1
   page = "a.org/{@link_count}?{snippet.first.text}"
   match snippet.target else :blank {
     :whole => ("https://{page}", "https://{page}")
     :site => (" {page} ", "https://{page}")
+    :repeated => {
+      shared = "a.org/{@link_count % 3}"
+      (if @link_count % 2 == 0 { shared } else { "HTTPS://{shared}" }, "https://{shared}")
+    }
     :mailbox => ("tom{@link_count}@a.org", "mailto:tom{@link_count}@a.org")
     :merge_tag => ("*|UNSUB|*", "*|UNSUB|*")
     :blank => ("", none)

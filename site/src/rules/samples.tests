@@ -33,7 +33,7 @@ const older_draft =
     + `ne.example/unsubscribe"}},"tone":"tinted","is_centered":true}],"next_id":8},"theme":{"palett`
     + `e":"fern","typeface":"classic"},"limit":8000,"merges_wrappers":true}`
 
-fn fingerprint(text: Str) -> Text { codec.hex(sha256.sha256(text))[..16] }
+pub fn fingerprint(text: Str) -> Text { codec.hex(sha256.sha256(text))[..16] }
 
 test "the example, and an older draft of it, export byte for byte as they did before pictures" {
   issue = each(example(), json.decode<Newsletter>(older_draft))

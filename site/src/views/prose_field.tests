@@ -112,8 +112,7 @@ test "part of a link is copied to another field with its address, but other text
   tab.click("Add list")
   tab.paste("One item to a line", "mat")
   expect plain_text(tab)
-    == "See the map [1]. Bring gloves. * ma [2] * mat Unsubscribe "
-      + "[1] https://a.example/map [2] https://a.example/map"
+    == "See the map [1]. Bring gloves. * ma [1] * mat Unsubscribe [1] https://a.example/map"
 }
 
 fn links_shown(tab: BrowserTab) -> List<Text> { tab.texts(css(".sheet .open .anchor")) }
@@ -168,7 +167,7 @@ test "a pasted link outlasts the next key, and can be pasted again" {
   for key in ["ctrl+c", "end", "ctrl+v", "s", "ctrl+c", "ctrl+v"] { tab.press(key) }
 
   expect links_shown(tab) == ["map", "map", "map"] and bold_shown(tab) == ["map", "map", "map"]
-  expect plain_text(tab).contains("a map [4] b maps [5] map [6]")
+  expect plain_text(tab).contains("a map [4] b maps [4] map [4]")
 }
 
 test "a link can be pasted over the same words" {
