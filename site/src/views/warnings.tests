@@ -1,5 +1,9 @@
+import json
 import test_tabs { css, open_tab }
-import ../helpers { copied_html, end_of, open_row, row_titles, set_limit }
+import ../helpers { copied_html, copied_plain, end_of, open_file, open_row, row_titles, set_limit }
+import ../rules/blocks { Button, Quote, Unsubscribe }
+import ../rules/newsletter { Newsletter }
+import ../rules/rows { Row, Rows }
 
 with test_tabs
 
@@ -51,6 +55,20 @@ test "the warning also shows when only the plain edition loses the link" {
   // The plain edition is 1,166 bytes, and its first footnote ends over 100 short of that.
   set_limit(tab, 1000)
   expect end_of(unsubscribe_ending, copied_html(tab)) <= 1000
+  expect tab.has_text(css(".alarm"), "The HTML keeps it, but the plain text is cut short")
+}
+
+test "so it does when the footnote that's lost is one that an earlier row shares" {
+  var all = Rows(Unsubscribe { address: "*|UNSUB|*" })
+  all.insert(0, Row { body: :single(:button(Button { label: "Leave", address: "*|UNSUB|*" })) })
+  all.insert(2, Row { body: :single(:quote(Quote { words: "dig ".repeat(1000) })) })
+  tab = open_tab("/")
+  open_file(tab, json.encode(Newsletter { rows: all }))
+
+  end = end_of("\n[1] *|UNSUB|*\n", copied_plain(tab))
+  set_limit(tab, end)
+  expect tab.count(css(".alarm")) == 0
+  set_limit(tab, end - 1)
   expect tab.has_text(css(".alarm"), "The HTML keeps it, but the plain text is cut short")
 }
 
