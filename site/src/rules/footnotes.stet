@@ -12,8 +12,15 @@ pub fn print(sections: [Section]) -> List<Piece> {
   claim is_printout(result, sections)
 
   notes = gather(sections)
-  bodies =
-    sections.map(section => Piece { rows: [section.row], text: print_section(section, notes) })
+  var bodies = List<Piece>()
+  for count, section in sections {
+    invariant bodies.size == count
+    invariant every index, piece in bodies { is_body(piece, sections[index], notes.keys()) }
+
+    proof links_are_listed(sections, count)
+    bodies.push(Piece { rows: [section.row], text: print_section(section, notes) })
+  }
+
   bodies + List.filled_by(notes.size, index => Piece {
     rows: notes.value_at(index),
     text: "[{index + 1}] {notes.key_at(index).text}\n",
@@ -21,9 +28,18 @@ pub fn print(sections: [Section]) -> List<Piece> {
 }
 
 fn gather(sections: [Section]) -> Footnotes {
+  claim are_footnotes_of(result, links_in(sections))
+
   var notes = Footnotes()
-  for section in sections {
-    for part in section.parts {
+  for count, section in sections {
+    invariant are_footnotes_of(notes, links_in(sections[..count]))
+
+    for index, part in section.parts {
+      invariant are_footnotes_of(
+        notes,
+        links_in(sections[..count]) + links_among(section.parts[..index], section.row),
+      )
+
       if part is :wording(wording) and wording.link is some(address) {
         notes.get_or_insert(address, []).push(section.row)
       }
@@ -34,12 +50,14 @@ fn gather(sections: [Section]) -> Footnotes {
 }
 
 fn print_section(section: Section, notes: Footnotes) -> Text {
+  proved require every address in addresses_in(section.parts) { notes.has(address) }
   claim is_numbered(result, section.parts, notes.keys())
 
   var text = List<Char>(), ends = List<Int>(), numbers = List<Int>()
   for index, part in section.parts {
     invariant text == unnumbered(section.parts[..index])
     invariant ends == link_ends(section.parts[..index])
+    invariant numbers == addresses_in(section.parts[..index]).map(it => number_of(it, notes.keys()))
 
     match part {
       :ornament(ornament) => text += ornament.char_list()
@@ -80,32 +98,55 @@ fn add_numbers(text: [Char], ends: [Int], numbers: [Int]) -> Text {
 // The rest of this file says what a printout is, for the claims. The nth footnote is the nth
 // address to be linked, and each link to that address is marked [n].
 pub spec fn is_printout(pieces: [Piece], sections: [Section]) -> Bool {
-  listed = listed_for(sections)
+  links = links_in(sections)
+  listed = listed_for(links)
   pieces.size == sections.size + listed.size
-    and every index, section in sections {
-      pieces[index].rows == [section.row] and is_numbered(pieces[index].text, section.parts, listed)
-    }
+    and every index, section in sections { is_body(pieces[index], section, listed) }
     and every index, address in listed {
       piece = pieces[sections.size + index]
-      piece.rows == rows_linking_to(address, sections)
+      piece.rows == rows_linking_to(address, links)
         and piece.text == "[{index + 1}] {address.text}\n"
     }
 }
 
-spec fn listed_for(sections: [Section]) -> List<Address> {
-  without_repeats(sections.flat_map(section => addresses_in(section.parts)))
+spec fn is_body(piece: Piece, section: Section, listed: [Address]) -> Bool {
+  piece.rows == [section.row] and is_numbered(piece.text, section.parts, listed)
 }
 
-spec fn without_repeats(addresses: [Address]) -> List<Address> {
-  last = addresses.last() else return []
-  earlier = without_repeats(addresses[..addresses.size - 1])
-  if earlier.has(last) { earlier } else { earlier + [last] }
+spec data Link { row: Int, address: Address }
+
+spec fn links_in(sections: [Section]) -> List<Link> {
+  sections.flat_map(section => links_among(section.parts, section.row))
 }
 
-spec fn rows_linking_to(address: Address, sections: [Section]) -> List<Int> {
-  sections.flat_map(
-    section => addresses_in(section.parts).filter(it => it == address).map(_ => section.row)
-  )
+spec fn links_among(parts: [Part], row: Int) -> List<Link> {
+  addresses_in(parts).map(address => Link { row, address })
+}
+
+// The links' addresses, without any that has come before.
+spec fn listed_for(links: [Link]) -> List<Address> {
+  claim every link in links { result.has(link.address) }
+
+  last = links.last() else return []
+  earlier = listed_for(links[..links.size - 1])
+  if earlier.has(last.address) { earlier } else { earlier + [last.address] }
+}
+
+spec fn rows_linking_to(address: Address, links: [Link]) -> List<Int> {
+  links.filter(link => link.address == address).map(link => link.row)
+}
+
+spec fn are_footnotes_of(notes: Footnotes, links: [Link]) -> Bool {
+  notes.keys() == listed_for(links) and every address: Address {
+    (notes.get(address) else []) == rows_linking_to(address, links)
+  }
+}
+
+proof fn links_are_listed(sections: [Section], index: Size) {
+  require index < sections.size
+  claim every address in addresses_in(sections[index].parts) {
+    links_in(sections).has(Link { row: sections[index].row, address })
+  }
 }
 
 spec fn is_numbered(printed: Str, parts: [Part], listed: [Address]) -> Bool {
