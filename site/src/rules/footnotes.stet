@@ -109,6 +109,11 @@ pub spec fn is_printout(pieces: [Piece], sections: [Section]) -> Bool {
     }
 }
 
+// The footnote that a reader looks for, going by the number after a link to this address.
+pub spec fn line_for(address: Address, sections: [Section]) -> [u8] {
+  "[{number_of(address, listed_for(links_in(sections)))}] {address.text}\n".bytes
+}
+
 spec fn is_body(piece: Piece, section: Section, listed: [Address]) -> Bool {
   piece.rows == [section.row] and is_numbered(piece.text, section.parts, listed)
 }
@@ -126,6 +131,11 @@ spec fn links_among(parts: [Part], row: Int) -> List<Link> {
 // The links' addresses, without any that has come before.
 spec fn listed_for(links: [Link]) -> List<Address> {
   claim every link in links { result.has(link.address) }
+  claim every address in result {
+    any link in links { link.address == address }
+  }
+
+  claim result.all_distinct(address => address.text)
 
   last = links.last() else return []
   earlier = listed_for(links[..links.size - 1])
@@ -139,13 +149,6 @@ spec fn rows_linking_to(address: Address, links: [Link]) -> List<Int> {
 spec fn are_footnotes_of(notes: Footnotes, links: [Link]) -> Bool {
   notes.keys() == listed_for(links) and every address: Address {
     (notes.get(address) else []) == rows_linking_to(address, links)
-  }
-}
-
-proof fn links_are_listed(sections: [Section], index: Size) {
-  require index < sections.size
-  claim every address in addresses_in(sections[index].parts) {
-    links_in(sections).has(Link { row: sections[index].row, address })
   }
 }
 
@@ -195,10 +198,83 @@ spec fn are_in_order(ends: [Int], size: Int) -> Bool {
 
 spec fn is_link(part: Part) -> Bool { part is :wording(wording) and wording.link is not none }
 
-spec fn addresses_in(parts: [Part]) -> List<Address> {
+pub spec fn addresses_in(parts: [Part]) -> List<Address> {
   parts.flat_map(part => if part is :wording(wording) and wording.link is some(address) {
     [address]
   } else {
     []
   })
+}
+
+// What a reader of any printout can count on.
+pub proof fn footnotes_match_links(sections: [Section]) {
+  spec links = links_in(sections)
+  spec listed = listed_for(links)
+
+  // No address is listed twice, and no footnote is unused.
+  claim listed.all_distinct(address => address.text)
+  claim every number in 1..=listed.size {
+    any link in links { number_of(link.address, listed) == number }
+  }
+
+  // The number after a link is that of the footnote with its address.
+  claim every link in links {
+    listed.get(number_of(link.address, listed) - 1) == link.address
+  }
+
+  // No number is shown until the one before it has been.
+  claim every index, link in links {
+    number = number_of(link.address, listed)
+    number == 1
+      or any earlier in links[..index] { number_of(earlier.address, listed) == number - 1 }
+  } by {
+    comes_in_turn(links, index)
+  }
+}
+
+proof fn comes_in_turn(links: [Link], index: Int) {
+  require 0 <= index < links.size
+
+  spec listed = listed_for(links)
+  spec number = number_of(links[index].address, listed)
+  claim number == 1
+    or any earlier in links[..index] { number_of(earlier.address, listed) == number - 1 }
+
+  list_only_grows(links, index)
+  list_only_grows(links, index + 1)
+  prove 1 <= number <= listed_for(links[..index]).size + 1
+  prove number == 1 or listed_for(links[..index])[number - 2] == listed[number - 2]
+}
+
+proof fn list_only_grows(links: [Link], count: Int) {
+  require 0 <= count <= links.size
+  claim listed_for(links[..count]).is_prefix_of(listed_for(links))
+
+  if count < links.size { list_only_grows(links[..links.size - 1], count) }
+}
+
+pub proof fn footnote_belongs_to_row(
+  pieces: [Piece],
+  sections: [Section],
+  section: Section,
+  address: Address,
+) {
+  require is_printout(pieces, sections)
+  require sections.has(section) and addresses_in(section.parts).has(address)
+  claim any piece in pieces {
+    piece.rows.has(section.row) and piece.text.bytes == line_for(address, sections)
+  }
+
+  links_are_listed(sections, sections.find(section) else 0)
+  spec links = links_in(sections)
+  spec at = sections.size + number_of(address, listed_for(links)) - 1
+  prove rows_linking_to(address, links).has(section.row)
+  prove pieces[at].rows.has(section.row) and pieces[at].text.bytes == line_for(address, sections)
+}
+
+proof fn links_are_listed(sections: [Section], index: Size) {
+  require index < sections.size
+  claim every address in addresses_in(sections[index].parts) {
+    links_in(sections).has(Link { row: sections[index].row, address })
+  }
 }

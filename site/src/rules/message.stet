@@ -147,3 +147,16 @@ pub fn Message.loses_unsubscribe(self, limit: Limit) -> Bool {
   proof edition.uncut_rows_arrive(@plain, @unsubscribe_row, limit)
   @html.cuts(@unsubscribe_row, limit) or @plain.cuts(@unsubscribe_row, limit)
 }
+
+// With no warning, a reader of the plain text can look up every link of the unsubscribe block, even
+// if another row linked to that address first.
+pub proof fn way_out_can_be_looked_up(message: Message, limit: Limit, section: Section) {
+  require not message.loses_unsubscribe(limit)
+  require message.sections.has(section) and section.row == message.unsubscribe_row
+  claim every address in footnotes.addresses_in(section.parts) {
+    line = footnotes.line_for(address, message.sections)
+    any start in 0..=limit - line.size { appears_at(message.plain.text.bytes, line, start) }
+  } by {
+    footnotes.footnote_belongs_to_row(message.plain.pieces, message.sections, section, address)
+  }
+}
