@@ -240,9 +240,7 @@ proof fn comes_in_turn(links: [Link], index: Int) {
   claim number == 1
     or any earlier in links[..index] { number_of(earlier.address, listed) == number - 1 }
 
-  list_only_grows(links, index)
   list_only_grows(links, index + 1)
-  prove 1 <= number <= listed_for(links[..index]).size + 1
   prove number == 1 or listed_for(links[..index])[number - 2] == listed[number - 2]
 }
 
