@@ -1,6 +1,7 @@
 // Drives a Chromium that has no network. Each request is noted, and answered by the test.
 import { spawn, spawnSync } from "node:child_process";
-import { mkdtempSync, rmSync } from "node:fs";
+import { mkdtempSync } from "node:fs";
+import { rm } from "node:fs/promises";
 import { tmpdir } from "node:os";
 import { join } from "node:path";
 import { setTimeout as sleep } from "node:timers/promises";
@@ -88,6 +89,8 @@ export async function withTab(answer, steps) {
   } finally {
     browser.kill();
     await closed;
-    rmSync(profile, { recursive: true, force: true, maxRetries: 10 });
+
+    // Chromium's helpers may still be writing. Unlike rmSync, rm looks for new files at each try.
+    await rm(profile, { recursive: true, force: true, maxRetries: 10 });
   }
 }
