@@ -68,3 +68,66 @@ These look deliberate, or README.md names them, but each could hurt a user. All 
 - **Should a replaced or damaged draft be recoverable?** After "Start a blank newsletter" and a
   reload, Undo can't bring the old one back. If the browser's draft is damaged, the page shows the
   example, and offers no way to get at the old text.
+
+## 2027-01-08, a second review, of 7470975
+
+Four more bugs, none of which loses a word. This review looked where the first didn't, and the code
+hasn't changed since. Everything was tried on the built page, in Chromium, which also played the
+input method and the Russian keyboard.
+
+### What was tried
+
+Nothing else went wrong in these.
+
+- 2,000 limits in 40 generated drafts. The wide preview kept just the letters and pictures that are
+  in the export's first bytes, and had one mark. The saving from merging was exact.
+- 60 drafts in the wide and narrow previews, against their exports. Words and pictures had the same
+  places, and words the same colors and sizes, but for a few pixels of height in rows of columns.
+- 1,320 random clicks and keys all over the editor, with no error. Undoing them all gave the
+  example, redoing them gave the draft, and a reload changed neither export nor the preview.
+- Moving blocks between columns by dragging, tapping and keys, and losing a column in mid-move.
+- Killing the browser just after typing, 14 odd picture addresses, a draft file with a byte order
+  mark, a paste of 100 KB (0.5 s), dragging unlinked words, dark mode, and small windows.
+
+### Bugs, worst first
+
+Each starts from the example.
+
+1. **Changing a link's last word sticks its number to the front of the new word.**
+   - Input: in "The seed swap is back", put the caret after "saving seed". Press Backspace four
+     times, or Ctrl+Backspace, and type `beans`.
+   - Right: "our guide to saving [1] beans for next time.", since "beans" doesn't join the link.
+     Readers should find the number by the linked words, and "beans" as a word of its own, as in
+     the HTML. README.md's "at its end" doesn't rule this out, but no owner would send it.
+   - Seen: the plain edition has `our guide to saving  [1]beans for next time.`, with two spaces
+     before the number and none after it. The row has no note.
+2. **In a short window the preview vanishes, and the Write and Preview tabs get covered.**
+   - Input: make the window 667 by 331, as on a phone held sideways. Choose Preview, and set the
+     limit to 3000.
+   - Or: in that window, or at 683 by 325, as on a small laptop zoomed to 200%, start a blank
+     newsletter, and press Preview.
+   - Right: the message and its mark can be seen, if only by scrolling, and both tabs can be pressed.
+   - Seen: the preview is 28 pixels high, and 0 once the warning shows. The page doesn't scroll. In
+     the blank newsletter the list of rows hides both tabs, and a press on Preview's middle misses it.
+3. **Pressing Enter over a link's words links the next line's words.**
+   - Input: in "The seed swap is back", select "our guide to saving seed". Press Enter, and type
+     `Bring gloves`.
+   - Right: "Bring gloves" isn't linked. README.md says that words typed over a link's own are
+     linked "until you press Enter". It isn't linked if a letter is typed before the Enter.
+   - Seen: "Bring gloves" leads to `alderlane.example/seeds`, with no note.
+4. **Ctrl+B and Ctrl+K do nothing with a Russian keyboard layout.**
+   - Input: select a word in a story, and press Ctrl with the B key ("и") or the K key ("л").
+   - Right: it turns bold, or is linked, as README.md says. Ctrl with the Z key ("я") does undo.
+   - Seen: nothing changes.
+
+### For the owner to decide
+
+These look deliberate, but each could hurt a user. Both were seen.
+
+- **Should a link outlast being typed over along with the space or line end after it?** In a list
+  whose lines are each a link, triple-click a line and type new words. The last line keeps its
+  link. Any other loses the link and its address, with no note, since the click took in the line end.
+- **Should a replaced draft outlast 200 steps of Undo?** README.md says that Undo brings it back
+  until a reload, and gives no limit. With an input method, as many phone keyboards use, each letter
+  is a step. So after "Start a blank newsletter" and 45 such words, the old one couldn't be brought
+  back. The same words from ordinary keys, with no pause, were one step.
