@@ -1,4 +1,5 @@
 // What the plain edition makes of an address that's linked more than once.
+import json
 import ./blocks { Block, Button, Columns, Picture, Story, Unsubscribe }
 import ./message { compose }
 import ./newsletter { Newsletter }
@@ -112,4 +113,13 @@ test "a link that's left out takes no number, and columns are numbered from the 
   expect plain_of([:single(:picture(decoration)), :columns(columns)])
     == "Write [1]\n\nBook [2]\n\nAsk [1]\n\nUnsubscribe [3]\n\n"
       + "[1] mailto:club@a.example\n[2] https://a.example/swap\n[3] *|UNSUB|*\n"
+}
+
+test "in a saved draft, a number comes before the spaces that its link ends in" {
+  peas = linked("Peas and beans", [(0, 5, "a.example/p"), (5, 8, "a.example/a")])
+  spaced = linked("a b  c", [(2, 5, "a.example/p")])
+  issue = issue_of([peas, spaced].map(body => Body.single(:story(Story { body }))))
+  expect compose(json.decode<Newsletter>(json.encode(issue))).plain.text
+    == "Peas [1] and [2] beans\n\na b [1]  c\n\nUnsubscribe [3]\n\n"
+      + "[1] https://a.example/p\n[2] https://a.example/a\n[3] *|UNSUB|*\n"
 }

@@ -216,3 +216,31 @@ test "a link on partly bold words is still one link when its start is cut and pu
 
   expect links_shown(tab) == ["See the map"] and bold_shown(tab) == ["See the map"]
 }
+
+// In the example's story, with the caret just after its link.
+fn after_saving_seed() -> BrowserTab {
+  tab = open_tab("/")
+  open_row(tab, "The seed swap is back")
+  tab.press_in("Text", "ctrl+end")
+  for _ in " for next time.".chars { tab.press("left") }
+
+  tab
+}
+
+test "when a link's last word is changed, its number stays with the words that are still linked" {
+  set_time_limit(120s)
+  tab = after_saving_seed()
+  for key in each("backspace backspace backspace backspace", "ctrl+backspace").words() {
+    tab.press(key)
+  }
+
+  type_keys(tab, "beans")
+  expect links_shown(tab)[0] == "our guide to saving"
+  plain = copied_plain(tab)
+  expect plain.lines()
+    .has("Nothing to trade? Come anyway, and read our guide to saving [1] beans for next time.")
+  expect plain.size == 1167
+
+  tab.reload()
+  expect copied_plain(tab) == plain
+}
