@@ -2,7 +2,7 @@
 import ./address { Address }
 import ./edition { Piece }
 import ./plain { Part, Section }
-import ./words { first_break, next_break }
+import ./words { first_break, next_break, visible_end }
 
 // Each address, in the order of its first link, with the row of each link to it.
 type Footnotes = Map<Address, List<Int>>
@@ -184,19 +184,22 @@ spec fn unnumbered(parts: [Part]) -> List<Char> {
   })
 }
 
+// The spaces at a link's end don't count, so its number comes before them.
 spec fn link_ends(parts: [Part]) -> List<Int> {
   claim are_in_order(result, unnumbered(parts).size) and result.size == addresses_in(parts).size
 
   last = parts.last() else return []
-  earlier = link_ends(parts[..parts.size - 1])
-  if is_link(last) { earlier + [unnumbered(parts).size] } else { earlier }
+  before = parts[..parts.size - 1]
+  if last is :wording(wording) and wording.link is not none {
+    link_ends(before) + [unnumbered(before).size + visible_end(wording.words.char_list())]
+  } else {
+    link_ends(before)
+  }
 }
 
 spec fn are_in_order(ends: [Int], size: Int) -> Bool {
   every index, end in ends { 0 <= end <= size and (index == 0 or ends[index - 1] <= end) }
 }
-
-spec fn is_link(part: Part) -> Bool { part is :wording(wording) and wording.link is not none }
 
 pub spec fn addresses_in(parts: [Part]) -> List<Address> {
   parts.flat_map(part => if part is :wording(wording) and wording.link is some(address) {

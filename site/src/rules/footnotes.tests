@@ -1,4 +1,4 @@
-import ./blocks { Block, Button, Heading, Quote, Story }
+import ./blocks { Block, Button, Heading, Picture, Quote, Story }
 import ./items { band_of }
 import ./prose { Prose }
 import ./rows { Row }
@@ -98,6 +98,16 @@ test "any other number stays with its link" {
   expect first_line("map\ns", [(0, 3)]) == "map [1]"
 }
 
+test "a number comes before the spaces that end a button, a description or a line of a link" {
+  (typed, shown) = each(("\u{a0}", "\u{a0}"), ("\u{1}", " "), (" \u{2003}", " \u{2003}"))
+  expect printed([
+    :button(Button { label: "Join{typed}", address: "a.org/0" }),
+    :picture(Picture { address: "a.org/map.png", description: "Map{typed}", link: "a.org/0" }),
+    story_with("Peas{typed}\nBeans\t", [(0, 11 + typed.char_count())]),
+  ])
+    == "Join [1]{shown}\n\n(Map [1]{shown})\n\nPeas [1]{shown}\nBeans [1] \n\n[1] https://a.org/0\n"
+}
+
 table Word   | text: Str {
   short      | "a"
   ordinary   | "map"
@@ -112,6 +122,10 @@ table Word   | text: Str {
 // What comes between two words.
 table Break     | text: Str {
   space         | " "
+  two_spaces    | "  "
+  unbreakable   | "\u{a0}\u{202f}"
+  ideographic   | "。\u{3000}"
+  zero_width    | "\u{200b}"
   hyphen        | "-"
   underscore    | "_"
   emoji         | "🌱"
@@ -122,13 +136,13 @@ table Break     | text: Str {
 
 type Change = nothing | link | no_link | weight
 
-test "wherever links and bold start and stop, no number is inside a word or any later" (
+test "wherever links and bold start and stop, a number is right after its link's last word" (
   pairs: List<(Word, Break)>,
   changes: List<Change>,
 ) {
   if pairs.is_empty() or changes.is_empty() { return }
 
-  // A number can only come after one of these.
+  // A number can only come after one of these, and not if it's a space.
   units = pairs.flat_map(((word, gap)) => ["{word.text}"] + gap.text.char_list().map(it => "{it}"))
   var body = Prose(units.join("")), start: Size? = none
   size = body.text.char_count()
@@ -149,7 +163,15 @@ test "wherever links and bold start and stop, no number is inside a word or any 
   for unit in units {
     expected.add(unit)
     for index, link in body.links {
-      if done < link.over.to <= done + unit.char_count() { expected.add(" [{index % 3 + 1}]") }
+      reaches_unit = link.over.overlaps(Stretch { from: done, to: done + unit.char_count() })
+      rest = body.words_in(Stretch {
+        from: min(done + unit.char_count(), link.over.to),
+        to: link.over.to,
+      })
+
+      if reaches_unit and rest.is_blank() and not unit.is_blank() {
+        expected.add(" [{index % 3 + 1}]")
+      }
     }
 
     done += unit.char_count()

@@ -1,5 +1,6 @@
 // These read the exports back with Stet's HTML tokenizer, which shares no code with the writer.
 import html
+import unicode
 import ./blocks { Button, Quote, Unsubscribe }
 import ./recipes { Recipe }
 import ./rows { Row, Rows }
@@ -67,9 +68,9 @@ fn check_exports(recipe: Recipe) {
   expect read_html(message.html.text) == expected
 
   // Plain text has no bold, and doesn't show where a link starts.
-  expect read_plain(message.plain.text) == expected.filter_map(
-    line => described(with_whole_words(recipes.without_bold(line).replace("⟦", "")))
-  )
+  expect read_plain(message.plain.text) == expected
+    .filter_map(line => described(recipes.without_bold(line).replace("⟦", "")))
+    .map(line => with_whole_words(with_spaces_last(line)))
 }
 
 // A picture is its description and its link, in brackets. Decoration has no line.
@@ -77,6 +78,17 @@ fn described(line: Str) -> Text? {
   (description, some(rest)) =
     (line.strip_prefix("⟪") else return "{line}").cut('@') else panic("a picture has an address")
   if description.is_empty() { none } else { "({description}{rest.cut_text("⟫").1 else ""})" }
+}
+
+// Moves a link's end back over the spaces before it.
+fn with_spaces_last(line: Str) -> Text {
+  line.split_text("⟧")
+    .map(part => {
+      (words, some(address)) = part.cut_text("→") else return "{part}"
+      (kept, spaces) = unicode.split_suffix_where(words, it => it is ' ' | '\u{a0}')
+      "{kept}→{address}⟧{spaces}"
+    })
+    .join("")
 }
 
 // Moves a link's end that's between two letters or digits along to the end of the word. A recipe

@@ -1,4 +1,4 @@
-// Where a word ends, so that a footnote's number doesn't split it.
+// Where words end, so that a footnote's number neither splits one nor is parted from it.
 import unicode
 
 // A word is a run of letters, accents and digits, with any apostrophe between two of them.
@@ -36,4 +36,14 @@ pub spec fn first_break(text: [Char], from: Int) -> Int {
 spec fn splits_word(text: [Char], at: Int) -> Bool {
   is_in_word(text.get(at - 2), text.get(at - 1), text.get(at))
     and is_in_word(text.get(at - 1), text.get(at), text.get(at + 1))
+}
+
+// Where some words end, not counting the spaces after them, of whatever kind.
+pub spec fn visible_end(text: [Char]) -> Int {
+  claim 0 <= result <= text.size
+  claim result == 0 or not is_blank_char(u32(text[result - 1]))
+  claim every at in result..text.size { is_blank_char(u32(text[at])) }
+
+  last = text.last() else return 0
+  if is_blank_char(u32(last)) { visible_end(text[..text.size - 1]) } else { text.size }
 }
