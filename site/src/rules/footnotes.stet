@@ -2,7 +2,7 @@
 import ./address { Address }
 import ./edition { Piece }
 import ./plain { Part, Section }
-import ./words { first_break, next_break, visible_end }
+import ./words { end_before_spaces, first_break, next_break, visible_end }
 
 // Each address, in the order of its first link, with the row of each link to it.
 type Footnotes = Map<Address, List<Int>>
@@ -62,12 +62,14 @@ fn print_section(section: Section, notes: Footnotes) -> Text {
     match part {
       :ornament(ornament) => text += ornament.char_list()
       :wording(wording) => {
-        text += wording.words.char_list()
+        characters = wording.words.char_list()
         if wording.link is some(address) {
           position = notes.position(address) else panic("every address has been gathered")
           numbers.push(position + 1)
-          ends.push(text.size)
+          ends.push(text.size + end_before_spaces(characters))
         }
+
+        text += characters
       }
     }
   }

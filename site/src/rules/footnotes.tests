@@ -1,3 +1,4 @@
+import unicode
 import ./blocks { Block, Button, Heading, Picture, Quote, Story }
 import ./items { band_of }
 import ./prose { Prose }
@@ -159,19 +160,16 @@ test "wherever links and bold start and stop, a number is right after its link's
     start = if change is :link { at } else { none }
   }
 
+  ends = body.links.map(link => {
+    (words, _) = unicode.split_suffix_where(body.words_in(link.over), it => "{it}".is_blank())
+    link.over.from + words.char_count()
+  })
+
   var expected = "", done = 0
   for unit in units {
     expected.add(unit)
-    for index, link in body.links {
-      reaches_unit = link.over.overlaps(Stretch { from: done, to: done + unit.char_count() })
-      rest = body.words_in(Stretch {
-        from: min(done + unit.char_count(), link.over.to),
-        to: link.over.to,
-      })
-
-      if reaches_unit and rest.is_blank() and not unit.is_blank() {
-        expected.add(" [{index % 3 + 1}]")
-      }
+    for index, end in ends {
+      if done < end <= done + unit.char_count() { expected.add(" [{index % 3 + 1}]") }
     }
 
     done += unit.char_count()

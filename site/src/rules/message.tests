@@ -68,9 +68,10 @@ fn check_exports(recipe: Recipe) {
   expect read_html(message.html.text) == expected
 
   // Plain text has no bold, and doesn't show where a link starts.
-  expect read_plain(message.plain.text) == expected
-    .filter_map(line => described(recipes.without_bold(line).replace("⟦", "")))
-    .map(line => with_whole_words(with_spaces_last(line)))
+  expect read_plain(message.plain.text)
+    == expected
+      .filter_map(line => described(recipes.without_bold(line).replace("⟦", "")))
+      .map(line => with_whole_words(with_spaces_last(line)))
 }
 
 // A picture is its description and its link, in brackets. Decoration has no line.

@@ -39,6 +39,13 @@ spec fn splits_word(text: [Char], at: Int) -> Bool {
 }
 
 // Where some words end, not counting the spaces after them, of whatever kind.
+pub fn end_before_spaces(text: [Char]) -> Size {
+  claim result == visible_end(text)
+
+  last = text.find_last_where(it => not Text.from_chars([it]).is_blank()) else return 0
+  last + 1
+}
+
 pub spec fn visible_end(text: [Char]) -> Int {
   claim 0 <= result <= text.size
   claim result == 0 or not is_blank_char(u32(text[result - 1]))
