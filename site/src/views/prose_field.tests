@@ -244,3 +244,46 @@ test "when a link's last word is changed, its number stays with the words that a
   tab.reload()
   expect copied_plain(tab) == plain
 }
+
+fn with_the_guide_selected() -> BrowserTab {
+  tab = after_saving_seed()
+  for _ in "our guide to saving seed".chars { tab.press("shift+left") }
+
+  tab
+}
+
+test "a slip that's corrected while typing over a link makes no difference" {
+  set_time_limit(120s)
+  tab = with_the_guide_selected()
+  for key in each("", "y backspace", "y y backspace backspace").words() { tab.press(key) }
+  type_keys(tab, "the seed guide")
+
+  (html, plain) = (copied_html(tab), copied_plain(tab))
+  expect plain.contains("and read the seed guide [1] for next time.\n")
+  expect plain.contains("\n[1] https://alderlane.example/seeds\n")
+  expect html.contains(">the seed guide</a> for next time.")
+  expect (html.size, plain.size) == (6931, 1156)
+}
+
+test "if nothing takes the slip's place, no link is left, and later words get none" {
+  set_time_limit(120s)
+  tab = with_the_guide_selected()
+  for key in ["y", "backspace"] { tab.press(key) }
+
+  (html, plain) = (copied_html(tab), copied_plain(tab))
+  expect plain.contains("and read  for next time.\n") and tab.count(css(".reminder")) == 0
+  expect not (html + plain).contains("alderlane.example/seeds")
+
+  tab.focus("Text")
+  for key in ["left", "right", "i", "t"] { tab.press(key) }
+
+  expect copied_plain(tab).contains("and read it for next time.\n")
+}
+
+test "Enter over a link's words doesn't link the next line" {
+  tab = with_a_link()
+  select(tab, 2, 5)
+  tab.press("enter")
+  type_keys(tab, "gloves")
+  expect tab.value("Text") == "a \ngloves b" and links_shown(tab) == []
+}
