@@ -6,10 +6,8 @@ import page
 import ../draft
 import ../rules/prose { Prose }
 import ../rules/stretch { Stretch }
+import ../rules/typing { Typing, resume }
 import ./fields { AddressField }
-
-// What's been typed since the caret was last moved, and the text as that left it.
-data Typing { prose: Prose, typed: Stretch }
 
 // The words that were last cut or copied from any of these fields. The clipboard has only their
 // letters.
@@ -19,7 +17,7 @@ pub view ProseField(label: Str, content: Prose, on.change: Prose, is_main: Bool 
   var id = page.uuid()
   var takes_focus = is_main and content.text.is_empty()
   var lacks_selection = false
-  var typing: Typing? = none
+  var latest: Typing? = none
   var replaced: Stretch? = none
   var paste_start: Size? = none
   live shown = content.without_returns()
@@ -32,33 +30,25 @@ pub view ProseField(label: Str, content: Prose, on.change: Prose, is_main: Bool 
     words
   }
 
-  // Each key counts as typing the ones before it again. So all the words that replace a link's are
-  // linked, as they would be if they were pasted.
-  fn about_to_be_replaced() -> Stretch {
-    selected = selection()
-    latest = @typing else return selected
-    goes_on = latest.prose == content and selected.is_empty() and selected.to == latest.typed.to
-    if goes_on { latest.typed } else { selected }
-  }
-
   fn remember_selection() {
     selected = selection()
     if not selected.is_empty() { @last_copied = @shown.excerpt(selected) }
   }
 
   fn before_paste(text: Str) {
-    @replaced = about_to_be_replaced()
+    @replaced = selection()
     if not text.is_empty() { @paste_start = selection().from }
   }
 
   fn retype(text: Str, is_cut: Bool) {
-    (growth, caret) = (text.char_count() - content.text.char_count(), selection().to)
-    typed = @replaced.take()?.typed_over(growth, caret) else Stretch { from: caret, to: caret }
+    caret = selection().to
+    var before = copy @shown
+    if is_cut { before.even_out_links() }
+    var typed = resume(@latest, before, @replaced.take() else Stretch { from: caret, to: caret })
+    typed.take_input(text, caret)
+    @latest = typed
 
-    var changed = copy @shown
-    if is_cut { changed.even_out_links() }
-    changed.retype(text, typed)
-    @typing = Typing { prose: changed, typed }
+    var changed = copy typed.prose
     if @paste_start.take() is some(start)
         and @last_copied is some(copied)
         and changed.words_in(Stretch { from: start, to: caret }) == copied.text {
@@ -66,7 +56,7 @@ pub view ProseField(label: Str, content: Prose, on.change: Prose, is_main: Bool 
       draft.end_burst()
 
       // If the next key counted as typing these words again, they'd lose what they brought.
-      if copied != Prose(copied.text) { @typing = none }
+      if copied != Prose(copied.text) { @latest = none }
     }
 
     @lacks_selection = false
@@ -101,7 +91,7 @@ pub view ProseField(label: Str, content: Prose, on.change: Prose, is_main: Bool 
   }
 
   fn press(key: KeyEvent) {
-    if key.key is "Enter" | "Home" | "End" or key.key.starts_with("Arrow") { @typing = none }
+    if key.key is "Enter" | "Home" | "End" or key.key.starts_with("Arrow") { @latest = none }
     if key.alt or not (key.ctrl or key.meta) { return }
     match key.key.lower_ascii() {
       "b" => toggle_bold()
@@ -127,8 +117,8 @@ pub view ProseField(label: Str, content: Prose, on.change: Prose, is_main: Bool 
         id="prose-{@id}"
         value={@shown.text}
         autofocus={@takes_focus}
-        on.pointerdown={@typing = none}
-        on.beforeinput={@replaced = about_to_be_replaced()}
+        on.pointerdown={@latest = none}
+        on.beforeinput={@replaced = selection()}
         on.copy={remember_selection()}
         on.cut={remember_selection()}
         on.paste={before_paste(event.text)}
