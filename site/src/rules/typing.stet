@@ -10,7 +10,10 @@ pub fn Typing.new(prose: Prose, selection: Stretch) -> Typing { Typing { prose, 
 
 // The latest typing goes on only if the text and the caret are as it left them.
 pub fn resume(latest: Typing?, prose: Prose, selection: Stretch) -> Typing {
-  if latest is some(it) and it.prose == prose and selection.is_empty() and selection.to == it.typed.to {
+  if latest is some(it)
+      and it.prose == prose
+      and selection.is_empty()
+      and selection.to == it.typed.to {
     return it
   }
 
