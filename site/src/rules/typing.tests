@@ -75,9 +75,10 @@ fn check_keys(keys: [Key]) {
       continue
     }
 
-    var typed = resume(latest, prose, model.selection)
+    selection = model.selection
     model.press(key)
-    typed.take_input(Text.from_chars(model.cells.map(cell => cell.character)), model.selection.to)
+    text = Text.from_chars(model.cells.map(cell => cell.character))
+    typed = after(latest, prose, Input { selection, text, caret: model.selection.to })
     prose = typed.prose
     latest = typed
 
@@ -103,4 +104,34 @@ test "so it is for any five keys over all of a link, over a part of it, or past 
         + List.filled_by(5, at => choices[run / choices.size.pow(at) % choices.size])
     )
   }
+}
+
+// In "a map b", where "map" is a link. Each step has what the input method selects, and puts there.
+fn linked_after_composing(steps: [(Size, Size, Str)]) -> List<Text> {
+  var prose = Prose("a map b"), latest: Typing? = none
+  prose.set_address(prose.add_link(Stretch { from: 2, to: 5 }), "a.org")
+  for (from, to, word) in steps {
+    text = prose.text[..from] + word + prose.text[to..]
+    input = Input {
+      selection: Stretch { from, to },
+      text,
+      caret: from + word.size,
+      is_composing: true,
+    }
+
+    typed = after(latest, prose, input)
+    prose = typed.prose
+    latest = typed
+  }
+
+  prose.links.map(link => copy prose.words_in(link.over))
+}
+
+test "a slip is corrected in the same way with an input method" {
+  expect linked_after_composing([(2, 5, "y"), (2, 3, ""), (2, 2, "p"), (2, 3, "pl")]) == ["pl"]
+  expect linked_after_composing([(2, 5, "o "), (4, 4, "y"), (4, 5, ""), (4, 4, "p")]) == ["o p"]
+}
+
+test "one that backspaces through a link's own word still removes the link" {
+  expect linked_after_composing([(2, 5, "ma"), (2, 4, "m"), (2, 3, ""), (2, 2, "p")]) == []
 }

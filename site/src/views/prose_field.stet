@@ -6,7 +6,7 @@ import page
 import ../draft
 import ../rules/prose { Prose }
 import ../rules/stretch { Stretch }
-import ../rules/typing { Typing, resume }
+import ../rules/typing { Input, Typing }
 import ./fields { AddressField }
 
 // The words that were last cut or copied from any of these fields. The clipboard has only their
@@ -40,12 +40,13 @@ pub view ProseField(label: Str, content: Prose, on.change: Prose, is_main: Bool 
     if not text.is_empty() { @paste_start = selection().from }
   }
 
-  fn retype(text: Str, is_cut: Bool) {
+  fn retype(text: Str, event: TextEvent) {
     caret = selection().to
     var before = copy @shown
-    if is_cut { before.even_out_links() }
-    var typed = resume(@latest, before, @replaced.take() else Stretch { from: caret, to: caret })
-    typed.take_input(text, caret)
+    if event.input_type == "deleteByCut" { before.even_out_links() }
+    selected = @replaced.take() else Stretch { from: caret, to: caret }
+    input = Input { selection: selected, text, caret, is_composing: event.is_composing }
+    typed = typing.after(@latest, before, input)
     @latest = typed
 
     var changed = copy typed.prose
@@ -90,8 +91,12 @@ pub view ProseField(label: Str, content: Prose, on.change: Prose, is_main: Bool 
     Window.focus("prose-{@id}")
   }
 
+  // The browser tells of a change of selection late, so it can miss a move that's soon undone.
   fn press(key: KeyEvent) {
-    if key.key is "Enter" | "Home" | "End" or key.key.starts_with("Arrow") { @latest = none }
+    if key.key is "Home" | "End" | "PageUp" | "PageDown" or key.key.starts_with("Arrow") {
+      @latest = none
+    }
+
     if key.alt or not (key.ctrl or key.meta) { return }
     match key.key.lower_ascii() {
       "b" => toggle_bold()
@@ -118,11 +123,12 @@ pub view ProseField(label: Str, content: Prose, on.change: Prose, is_main: Bool 
         value={@shown.text}
         autofocus={@takes_focus}
         on.pointerdown={@latest = none}
+        on.selectionchange={if @latest?.caret != selection().to { @latest = none }}
         on.beforeinput={@replaced = selection()}
         on.copy={remember_selection()}
         on.cut={remember_selection()}
         on.paste={before_paste(event.text)}
-        on.input={retype(value, event.input_type == "deleteByCut")}
+        on.input={retype(value, event)}
         on.keydown={press(event)}
       ></textarea>
     </div>

@@ -287,3 +287,13 @@ test "Enter over a link's words doesn't link the next line" {
   type_keys(tab, "gloves")
   expect tab.value("Text") == "a \ngloves b" and links_shown(tab) == []
 }
+
+test "a link that's being typed over ends at Page Up, even if Page Down brings the caret back" {
+  tab = with_a_link()
+  select(tab, 5, 7)
+  tab.press("backspace")
+  select(tab, 2, 5)
+  for key in ["y", "pageup", "pagedown", "x"] { tab.press(key) }
+
+  expect tab.value("Text") == "a yx" and links_shown(tab) == ["y"]
+}
