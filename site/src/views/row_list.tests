@@ -1,5 +1,9 @@
+import json
 import test_tabs { css, open_tab }
-import ../helpers { open_row, row_titles }
+import ../helpers { open_file, open_row, row_titles }
+import ../rules/blocks { Block, Button, Columns, Picture, Unsubscribe }
+import ../rules/newsletter { Newsletter }
+import ../rules/rows { Rows }
 
 with test_tabs
 
@@ -64,4 +68,41 @@ test "a row's background and alignment reach the export" {
   html = helpers.copied_html(tab)
   line = html.lines().first_where(it => it.contains("The seed swap is back"))
   expect line?.contains("background:#eef5e9;text-align:center") == true
+}
+
+const decoration = "A picture has no description, so it’s only decoration, and has no link."
+const dead_link = "A link or a button has no address that works."
+const false_footnote = "A number in square brackets will look like a footnote in the plain text."
+
+test "a picture that's decoration hides no note about its caption" {
+  set_time_limit(120s)
+  tab = open_tab("/")
+  tab.click("Add picture")
+  tab.type("Picture’s address", "a.example/line.png")
+  tab.type("Caption", "Book here")
+  tab.press("home")
+  for _ in "Book".chars { tab.press("shift+right") }
+  tab.press("ctrl+k")
+  tab.type("Link on “Book”", "a,example/book")
+  expect tab.texts(css(".reminder")) == [decoration, dead_link]
+
+  tab.press_in("Caption", "end")
+  tab.paste("Caption", " [1]")
+  expect tab.texts(css(".reminder")) == [decoration, dead_link, false_footnote]
+  tab.click("Copy HTML")
+  expect tab.is_visible("Before you send it, see the notes on 1 row.")
+
+  tab.type("Link on “Book”", "a.example/book")
+  expect tab.texts(css(".reminder")) == [decoration, false_footnote]
+}
+
+test "two dead buttons in the column after such a picture get one note" {
+  book = Block.button(Button { label: "Book", address: "a,example/book" })
+  line = Block.picture(Picture { address: "a.example/line.png" })
+  var all = Rows(Unsubscribe { address: "*|UNSUB|*" })
+  all.insert(0, Row { body: :columns(Columns(:halves, [[line], [book, book]])) })
+
+  tab = open_tab("/")
+  open_file(tab, json.encode(Newsletter { rows: all }))
+  expect tab.texts(css(".reminder")) == [decoration, dead_link]
 }
