@@ -31,7 +31,7 @@ pub fn download(format: Format) {
 }
 
 fn remind() {
-  count = draft.current.rows.all.count(row => reminders.for_row(row) is not none)
+  count = draft.current.rows.all.count(row => not reminders.for_row(row).is_empty())
   if count > 0 {
     toasts.show(
       "Before you send it, see the notes on {count.with_noun("row", "rows")}.",

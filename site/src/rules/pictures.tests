@@ -62,7 +62,7 @@ test "a picture is in its link, above its caption, and is described in the plain
       + `<a href="mailto:club@a.example" style="color:#2f6142;text-decoration:underline">`
       + `garden club</a></p></td></tr>`
   expect message.plain.text == seed_packets_in_plain
-  expect reminders.for_row(row_of(seed_packets())) is none
+  expect reminders.for_row(row_of(seed_packets())) == []
 }
 
 test "with no usable address, the description is a linked paragraph" {
@@ -79,7 +79,7 @@ test "with no usable address, the description is a linked paragraph" {
   )
   picture = Picture { ..seed_packets(), address }
   message = message_with(picture)
-  expect reminders.for_row(row_of(picture)) == :no_picture
+  expect reminders.for_row(row_of(picture)) == [:no_picture]
   expect not message.html.text.contains("<img")
   expect message.html.text.contains(
     `<p style="margin:0;font:16px/24px Arial,sans-serif;color:#2a2a28">`
@@ -97,7 +97,7 @@ test "an ampersand in the address is escaped" {
 test "with no description, a picture is decoration, and loses its link" {
   picture = Picture { ..seed_packets(), description: "   " }
   message = message_with(picture)
-  expect reminders.for_row(row_of(picture)) == :undescribed
+  expect reminders.for_row(row_of(picture)) == [:undescribed]
   expect values(message, "img", "alt") == [""]
   expect values(message, "a", "href") == ["mailto:club@a.example", "*|UNSUB|*"]
   expect message.plain.text

@@ -35,8 +35,15 @@ pub fn lacks_way_out(rows: Rows) -> Bool {
   Address.read(way_out.address) is none
 }
 
-// The most pressing one, if there are several.
-pub fn for_row(row: Row) -> Reminder? {
+pub fn for_row(row: Row) -> List<Reminder> {
+  // No note hides the one about a dead link, and it's never there without one.
+  claim result.has(:unlinked) == has_dead_link(row)
+  claim result.all_distinct(note => note.name)
+
+  if most_pressing(row) is some(note) { [note] } else { [] }
+}
+
+fn most_pressing(row: Row) -> Reminder? {
   lines = items.columns_of(row).flat_map(column => column.items())
   if lines.is_empty() { return :empty }
 
@@ -92,3 +99,34 @@ fn has_bracketed_number(words: Str) -> Bool {
 
 expect has_bracketed_number("as [sic] in [12].")
 expect not has_bracketed_number("1] [] [a1] [2")
+
+// Whether any link in the row lacks a usable address. That leaves out three that have a note of
+// their own: the unsubscribe link, a wordless button, and the link on a picture that's decoration.
+spec fn has_dead_link(row: Row) -> Bool {
+  match row.body {
+    :single(block) => is_dead_in_block(block)
+    :columns(columns) => any stack in columns.stacks {
+      any entry in stack { is_dead_in_block(entry.block) }
+    }
+    :unsubscribe(block) => is_dead_in_prose(block.reason)
+  }
+}
+
+spec fn is_dead_in_block(block: Block) -> Bool {
+  match block {
+    :story(story) => is_dead_in_prose(story.body)
+    :list(lines) => is_dead_in_prose(lines)
+    :button(button) => Address.read(button.address) is none and has_words(button.label)
+    :picture(picture) => is_dead_in_prose(picture.caption)
+      or (not picture.link.is_blank()
+        and Address.read(picture.link) is none
+        and (has_words(picture.description) or Source.read(picture.address) is none))
+    :heading(_) | :quote(_) | :divider => false
+  }
+}
+
+spec fn is_dead_in_prose(text: Prose) -> Bool {
+  any link in text.links { Address.read(link.address) is none }
+}
+
+spec fn has_words(field: Str) -> Bool { typed.in_field(field, none).size > 0 }

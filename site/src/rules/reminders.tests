@@ -25,12 +25,12 @@ fn holding(text: Prose) -> List<Row> {
 }
 
 test "a link that won't be exported gets a note, wherever it is" {
-  for row in holding(linked_to(each("", "javascript:go()"))) { expect for_row(row) == :unlinked }
-  for row in holding(linked_to("a.org")) { expect for_row(row) is none }
+  for row in holding(linked_to(each("", "javascript:go()"))) { expect for_row(row) == [:unlinked] }
+  for row in holding(linked_to("a.org")) { expect for_row(row) == [] }
 }
 
 test "a typed number in brackets gets a note, wherever it is" {
-  for row in holding(Prose("See [2].")) { expect for_row(row) == :false_footnote }
+  for row in holding(Prose("See [2].")) { expect for_row(row) == [:false_footnote] }
 }
 
 test "a button that's left out for want of words gets a note" {
@@ -38,13 +38,13 @@ test "a button that's left out for want of words gets a note" {
   expect items.block_items(:button(button)) == []
 
   row = Row { body: :columns(Columns(:halves, [[:divider, :button(button)]])) }
-  expect for_row(row) == :wordless_button
+  expect for_row(row) == [:wordless_button]
 }
 
 test "a link that's left on only a space gets a note" {
   var text = linked_to("a.org")
   text.retype("Our  ", Stretch { from: 4, to: 5 })
-  for row in holding(text) { expect for_row(row) is not none }
+  for row in holding(text) { expect for_row(row) != [] }
 }
 
 test "so does any link or button that a reader couldn't see, wherever it is" {
@@ -57,29 +57,110 @@ test "so does any link or button that a reader couldn't see, wherever it is" {
     Row { body: :single(:picture(Picture { ..logo, description: unseen, link: "a.org" })) },
     Row { body: :unsubscribe(Unsubscribe { label: unseen, address: "a.org" }) },
   ]
-  for row in labeled + holding(text) { expect for_row(row) is not none }
+  for row in labeled + holding(text) { expect for_row(row) != [] }
 }
 
 test "an unsubscribe link that's left blank needs no note, since it's given words" {
   way_out = Unsubscribe { label: each("", " ", "\u{1}", "\u{200b}"), address: "a.org" }
-  expect for_row(Row { body: :unsubscribe(way_out) }) is none
+  expect for_row(Row { body: :unsubscribe(way_out) }) == []
 }
 
 test "a picture gets a note for what's missing, but not for an empty link or caption" {
-  cases: List<(Picture, Reminder?)> = [
-    (logo, none),
-    (Picture { ..logo, link: "  " }, none),
-    (Picture { ..logo, link: "*|ARCHIVE|*" }, none),
-    (Picture { ..logo, link: "seeds" }, :unlinked),
-    (Picture { ..logo, address: "logo.png" }, :no_picture),
-    (Picture { caption: Prose("By Ann") }, :no_picture),
-    (Picture { ..logo, description: each("", "   ", "\u{1}") }, :undescribed),
-    (Picture { ..logo, description: "Plot [2]" }, :false_footnote),
+  cases: List<(Picture, List<Reminder>)> = [
+    (logo, []),
+    (Picture { ..logo, link: "  " }, []),
+    (Picture { ..logo, link: "*|ARCHIVE|*" }, []),
+    (Picture { ..logo, link: "seeds" }, [:unlinked]),
+    (Picture { ..logo, address: "logo.png" }, [:no_picture]),
+    (Picture { caption: Prose("By Ann") }, [:no_picture]),
+    (Picture { ..logo, description: each("", "   ", "\u{1}") }, [:undescribed]),
+    (Picture { ..logo, description: "Plot [2]" }, [:false_footnote]),
   ]
 
-  for (picture, note) in cases {
+  for (picture, notes) in cases {
     expect for_row(Row { body: :columns(Columns(:halves, [[:divider], [:picture(picture)]])) })
-      == note
-    expect for_row(Row { body: :single(:picture(picture)) }) == note
+      == notes
+    expect for_row(Row { body: :single(:picture(picture)) }) == notes
   }
+}
+
+// Each of these has what would earn a note, or is in order.
+type Wording = fine | blank | unseen | numbered
+type Target = working | dead | untyped
+data Linked { wording: Wording, target: Target }
+type Faulty = text(List<Linked>) | button(Linked) | picture(loads: Bool, Linked, List<Linked>)
+
+table words_of(wording: Wording) -> Str {
+  :fine     => "map"
+  :blank    => " "
+  :unseen   => "\u{200e}"
+  :numbered => "plot [2]"
+}
+
+table address_of(target: Target) -> Str {
+  :working => "a.org"
+  :dead    => "a,org"
+  :untyped => ""
+}
+
+fn prose_of(parts: [Linked]) -> Prose {
+  var text = Prose(parts.map(part => words_of(part.wording)).join("")), from = 0
+  for part in parts {
+    to = from + words_of(part.wording).char_count()
+    text.set_address(text.add_link(Stretch { from, to }), address_of(part.target))
+    from = to
+  }
+
+  text
+}
+
+fn block_of(faulty: Faulty) -> Block {
+  match faulty {
+    :text(parts) => :list(prose_of(parts))
+    :button(it) => :button(Button { label: words_of(it.wording), address: address_of(it.target) })
+    :picture(loads, it, caption) => :picture(Picture {
+      address: if loads { logo.address } else { "logo" },
+      description: words_of(it.wording),
+      link: address_of(it.target),
+      caption: prose_of(caption),
+    })
+  }
+}
+
+// The divider keeps the row from being empty.
+fn notes_on(blocks: [Block]) -> List<Reminder> {
+  for_row(Row { body: :columns(Columns(:halves, [blocks, [:divider]])) })
+}
+
+test "a row has each note that any of its blocks would have alone, once" (all: List<Faulty>) {
+  blocks = all.map(block_of)
+  alone = blocks.flat_map(block => notes_on([block]))
+  expect notes_on(blocks) == Reminder.all.filter(note => alone.has(note))
+}
+
+test "a text's notes show whatever is wrong with the picture or the unsubscribe link beside it" (
+  loads: Bool,
+  beside: Linked,
+  parts: List<Linked>,
+) {
+  way_out = Unsubscribe {
+    reason: prose_of(parts),
+    label: words_of(beside.wording),
+    address: address_of(beside.target),
+  }
+
+  for body in [Body.single(block_of(:picture(loads, beside, parts))), Body.unsubscribe(way_out)] {
+    notes = for_row(Row { body })
+    if parts.any(part => part.target != :working) { expect notes.has(:unlinked) }
+    expect notes.has(:false_footnote) == (parts + [beside]).any(part => part.wording == :numbered)
+  }
+}
+
+test "a link that has a note of its own gets no second one" {
+  dead = Linked { wording: :blank, target: :dead }
+  expect notes_on([block_of(:button(dead))]) == [:wordless_button]
+  expect notes_on([block_of(:picture(true, dead, []))]) == [:undescribed]
+  expect notes_on([block_of(:text([dead]))]) == [:unlinked]
+  expect for_row(Row { body: :unsubscribe(Unsubscribe { address: "a,org" }) }) == [:no_way_out]
+  expect for_row(Row { body: :single(block_of(:button(dead))) }) == [:empty]
 }

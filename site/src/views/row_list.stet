@@ -51,7 +51,7 @@ pub view RowList() {
 view RowCard(row: Row) {
   live is_open = draft.open_row == row.id
   live title = kinds.title_of(row)
-  live reminder = reminders.for_row(row)
+  live notes = reminders.for_row(row)
 
   <div class="row-card" id="card-{row.id}">
     <button
@@ -68,8 +68,8 @@ view RowCard(row: Row) {
       }
     </button>
     if @is_open { <RowEditor row={row}/> }
-    if @reminder is some(reminder) {
-      <p class="reminder warning"><Icon name={icons.circle_alert}/>{reminder.text}</p>
+    for note in @notes key note {
+      <p class="reminder warning"><Icon name={icons.circle_alert}/>{note.text}</p>
     }
   </div>
 }
