@@ -105,6 +105,7 @@ fn column_of(stack: [Entry], percent: Int) -> Column {
 pub fn block_items(block: Block) -> List<Item> {
   claim letters_of(said_by(result)) == typed.in_block(block)
   claim pictured_by(result) == typed.pictures_in_block(block)
+  claim if block is :button(_) { result.is_empty() == (typed.in_block(block).size == 0) }
 
   match block {
     :heading(heading) => {
@@ -130,8 +131,8 @@ fn picture_items(picture: Picture) -> List<Item> {
 }
 
 pub fn description_items(picture: Picture) -> List<Item> {
-  claim letters_of(said_by(result))
-    == typed.in_field(picture.description, Address.read(picture.link))
+  spec wanted = typed.in_field(picture.description, Address.read(picture.link))
+  claim letters_of(said_by(result)) == wanted and result.is_empty() == (wanted.size == 0)
 
   line(:paragraph, picture.description, picture.link)
 }

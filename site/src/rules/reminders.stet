@@ -1,7 +1,7 @@
 // Things in a row that the writer would want to fix before sending.
 import unicode
 import ./address { Address }
-import ./blocks { Block, Picture }
+import ./blocks { Block, Entry, Picture }
 import ./items
 import ./prose { Prose }
 import ./rows { Row, Rows }
@@ -35,55 +35,68 @@ pub fn lacks_way_out(rows: Rows) -> Bool {
   Address.read(way_out.address) is none
 }
 
+// Each kind of note comes once, in the order of the table.
 pub fn for_row(row: Row) -> List<Reminder> {
   // No note hides the one about a dead link, and it's never there without one.
   claim result.has(:unlinked) == has_dead_link(row)
   claim result.all_distinct(note => note.name)
 
-  if most_pressing(row) is some(note) { [note] } else { [] }
-}
-
-fn most_pressing(row: Row) -> Reminder? {
-  lines = items.columns_of(row).flat_map(column => column.items())
-  if lines.is_empty() { return :empty }
-
-  about_links: Reminder? = match row.body {
+  var found: List<Reminder> = match row.body {
     :single(block) => for_block(block)
-    :columns(columns) =>
-      columns.stacks.flat_map(stack => stack.filter_map(it => for_block(it.block))).first()
-    :unsubscribe(block) if Address.read(block.address) is none => :no_way_out
+    :columns(columns) => columns.stacks.flat_map(stack => for_stack(stack))
     :unsubscribe(block) => for_prose(block.reason)
   }
 
-  if about_links is not none { return about_links }
-  if lines.any(item => item.phrases.any(it => it.link is not none and is_unseen(it.words))) {
-    return :wordless_link
+  lines = items.columns_of(row).flat_map(column => column.items())
+  if lines.is_empty() {
+    return if found.has(:unlinked) { [:empty, :unlinked] } else { [:empty] }
   }
 
-  if lines.any(item => has_bracketed_number(item.words())) { :false_footnote } else { none }
+  if row.body is :unsubscribe(block) and Address.read(block.address) is none {
+    found.push(:no_way_out)
+  }
+
+  if lines.any(item => item.phrases.any(it => it.link is not none and is_unseen(it.words))) {
+    found.push(:wordless_link)
+  }
+
+  if lines.any(item => has_bracketed_number(item.words())) { found.push(:false_footnote) }
+  Reminder.all.filter(note => found.has(note))
 }
 
-fn for_block(block: Block) -> Reminder? {
+fn for_stack(stack: [Entry]) -> List<Reminder> {
+  claim result.has(:unlinked) == any entry in stack { is_dead_in_block(entry.block) }
+
+  stack.flat_map(entry => for_block(entry.block))
+}
+
+fn for_block(block: Block) -> List<Reminder> {
+  claim result.has(:unlinked) == is_dead_in_block(block)
+
   match block {
     :story(story) => for_prose(story.body)
     :list(lines) => for_prose(lines)
-    :button(_) if items.block_items(block).is_empty() => :wordless_button
-    :button(button) if Address.read(button.address) is none => :unlinked
-    :button(_) | :heading(_) | :quote(_) | :divider => none
-    :picture(picture) => for_picture(picture)
+    :button(_) if items.block_items(block).is_empty() => [:wordless_button]
+    :button(button) if Address.read(button.address) is none => [:unlinked]
+    :button(_) | :heading(_) | :quote(_) | :divider => []
+    :picture(picture) => for_picture(picture) + for_prose(picture.caption)
   }
 }
 
-fn for_picture(picture: Picture) -> Reminder? {
-  if Source.read(picture.address) is none { return :no_picture }
-  if items.description_items(picture).is_empty() { return :undescribed }
-  if not picture.link.is_blank() and Address.read(picture.link) is none { return :unlinked }
-  for_prose(picture.caption)
+fn for_picture(picture: Picture) -> List<Reminder> {
+  is_dead = not picture.link.is_blank() and Address.read(picture.link) is none
+  about_link: List<Reminder> = if is_dead { [:unlinked] } else { [] }
+  if Source.read(picture.address) is none { return [Reminder.no_picture] + about_link }
+  if items.description_items(picture).is_empty() { [:undescribed] } else { about_link }
 }
 
-fn for_prose(text: Prose) -> Reminder? {
-  if text.links.any(link => Address.read(link.address) is none) { return :unlinked }
-  if text.links.any(link => is_unseen(text.words_in(link.over))) { :wordless_link } else { none }
+fn for_prose(text: Prose) -> List<Reminder> {
+  text.links.filter_map(link => for_link(link.address, text.words_in(link.over)))
+}
+
+fn for_link(address: Str, words: Str) -> Reminder? {
+  if Address.read(address) is none { return :unlinked }
+  if is_unseen(words) { :wordless_link } else { none }
 }
 
 fn is_unseen(words: Str) -> Bool {
