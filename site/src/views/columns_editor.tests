@@ -40,3 +40,16 @@ test "a block moves to another column" {
   expect titles_in_column(tab, 1) == []
   expect titles_in_column(tab, 2) == ["Seed swap", "Work party"]
 }
+
+test "a button that was just added to a column is moved by the keys" {
+  tab = open_tab("/")
+  open_row(tab, "Work party")
+  tab.click("Add to column 1")
+  tab.click(css("[role=menuitem]", text: "Button"))
+  tab.type("Words on the button", "New")
+  tab.focus("Move New")
+  for key in ["space", "up", "space"] { tab.press(key) }
+
+  expect tab.texts(css(".block-title"))[..2] == ["New", "Work party"]
+  expect tab.value("Words on the button") == "New" and tab.is_focused("Move New")
+}

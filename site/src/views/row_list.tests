@@ -106,3 +106,26 @@ test "two dead buttons in the column after such a picture get one note" {
   open_file(tab, json.encode(Newsletter { rows: all }))
   expect tab.texts(css(".reminder")) == [decoration, dead_link]
 }
+
+test "a row that was just added and typed in is moved by the keys" {
+  set_time_limit(120s)
+  tab = open_tab("/")
+  (kind, field) = each(
+    ("heading", "Title"),
+    ("story", "Title"),
+    ("list", "One item to a line"),
+    ("quote", "What was said"),
+    ("button", "Words on the button"),
+  )
+  tab.click("Add {kind}")
+  expect tab.is_focused(field)
+  tab.type(field, "New")
+  for _ in 0..5 {
+    if not tab.is_focused("Move New") { tab.press("shift+tab") }
+  }
+
+  for key in ["space", "up", "space"] { tab.press(key) }
+
+  expect row_titles(tab)[5] == "New" and row_titles(tab)[6].contains("I came for the tomatoes")
+  expect tab.value(field) == "New" and tab.is_focused("Move New")
+}
