@@ -1,5 +1,6 @@
 import test_tabs { BrowserTab, css, open_tab, role }
 import ../helpers { open_row, plain_text }
+import ../rules/kinds { Kind }
 
 with test_tabs
 
@@ -52,4 +53,42 @@ test "a button that was just added to a column is moved by the keys" {
 
   expect tab.texts(css(".block-title"))[..2] == ["New", "Work party"]
   expect tab.value("Words on the button") == "New" and tab.is_focused("Move New")
+}
+
+// It's left blank, and is drawn afresh each time that it changes columns.
+test "a new block of any kind gets the caret, and never takes the focus back as it's moved" {
+  set_time_limit(120s)
+  tab = open_tab("/")
+  for control in ["File", "Start a blank newsletter", "Replace", "Add columns"] {
+    tab.click(control)
+  }
+
+  kind = Kind.all[each(0..Kind.all.size)]
+  tab.click("Add to column 1")
+  tab.click(css("[role=menuitem]", text: kind.label))
+  expect tab.count(css(".block-card :is(input, textarea):focus"))
+    == if kind == :divider { 0 } else { 1 }
+
+  handle = css(".lane li > button")
+  tab.focus(handle)
+  for key in ["space", "right", "escape", "space", "right", "space", "ctrl+z"] {
+    tab.press(key)
+    expect tab.count(css(":is(input, textarea):focus")) == 0
+    expect key == "ctrl+z" or tab.is_focused(handle)
+  }
+}
+
+test "a blank row or block that's opened again is ready to type in" {
+  tab = open_tab("/")
+  tab.click("Add list")
+  for _ in 0..2 { open_row(tab, "List") }
+  expect tab.is_focused("One item to a line")
+
+  for control in ["Add columns", "Add to column 1"] { tab.click(control) }
+  tab.click(css("[role=menuitem]", text: "Quote"))
+  for _ in 0..2 { tab.click(css(".block-title")) }
+  expect tab.is_focused("What was said")
+
+  open_row(tab, "The Watering Can")
+  expect not tab.is_focused("Title")
 }

@@ -129,3 +129,19 @@ test "a row that was just added and typed in is moved by the keys" {
   expect row_titles(tab)[5] == "New" and row_titles(tab)[6].contains("I came for the tomatoes")
   expect tab.value(field) == "New" and tab.is_focused("Move New")
 }
+
+test "a new row of any kind gets the caret, and never takes the focus back as it's moved" {
+  set_time_limit(120s)
+  tab = open_tab("/")
+  kind = Kind.all[each(0..Kind.all.size)]
+  tab.click("Add {kind.name}")
+  expect tab.count(css(":is(input, textarea):focus")) == if kind == :divider { 0 } else { 1 }
+
+  tab.focus("Move {kind.label}")
+  for key in ["space", "down", "escape", "space", "up", "space"] {
+    tab.press(key)
+    expect tab.is_focused("Move {kind.label}")
+  }
+
+  expect row_titles(tab)[5] == kind.label
+}
