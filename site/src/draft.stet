@@ -95,7 +95,12 @@ pub fn open(id: Int) {
   @side = :write
   Window.scroll_into_view("card-{id}")
   Window.scroll_into_view("shown-{id}")
+  offer_caret()
 }
+
+// Makes a blank row or block ready to type in, as it's opened. With `autofocus`, its field would
+// take the focus again whenever a move put it somewhere else.
+pub fn offer_caret() { Window.focus_match("[data-wants-caret=true]", 0) }
 
 pub fn close() { @open_row = none }
 

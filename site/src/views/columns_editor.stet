@@ -2,6 +2,7 @@
 import icons { Icon }
 import extra/sortable
 import widgets/menus
+import ../draft
 import ../rules/blocks { Block, Columns, Split }
 import ../rules/kinds { Kind }
 import ./block_fields { BlockFields }
@@ -24,6 +25,12 @@ pub view ColumnsEditor(columns: Columns, on.change: Columns) {
 
   fn add(column: Size, kind: Kind) {
     change(it => @open_block = it.add(column, kinds.blank_block(kind)))
+    draft.offer_caret()
+  }
+
+  fn open_or_close(id: Int) {
+    @open_block = if @open_block == id { none } else { id }
+    draft.offer_caret()
   }
 
   <div class="segmented" role="group" aria-label="Columns">
@@ -61,7 +68,7 @@ pub view ColumnsEditor(columns: Columns, on.change: Columns) {
           <BlockCard
             block={entry.block}
             is_open={@open_block == entry.id}
-            on.press={@open_block = if @open_block == entry.id { none } else { entry.id }}
+            on.press={open_or_close(entry.id)}
             on.change={change(it => it.replace(entry.id, value))}
             on.delete={change(it => it.remove(entry.id))}
           />

@@ -2,8 +2,7 @@
 import ../rules/address { Address }
 import ../rules/source { Source }
 
-// A block's main field takes the focus if it's empty when it appears, so a new block is ready to
-// type in.
+// A block's main field wants the caret while it's empty, and draft.offer_caret gives it.
 pub view LineField(
   label: Str,
   text: Str,
@@ -11,11 +10,14 @@ pub view LineField(
   example: Str = "",
   is_main: Bool = false,
 ) {
-  var takes_focus = is_main and text.is_empty()
-
   <label>
     {label}
-    <input value={text} placeholder={example} autofocus={@takes_focus} on.input={on.change(value)}/>
+    <input
+      value={text}
+      placeholder={example}
+      data-wants-caret={is_main and text.is_empty()}
+      on.input={on.change(value)}
+    />
   </label>
 }
 
@@ -47,9 +49,7 @@ pub view AddressField(label: Str, typed: Str, on.retype: Text, ...input) {
   </label>
 }
 
-// This takes the focus just once, or it would take it back from the handle as its block is moved.
 pub view SourceField(typed: Str, on.retype: Text) {
-  var takes_focus = typed.is_empty()
   live source = Source.read(typed)
 
   <label>
@@ -60,9 +60,8 @@ pub view SourceField(typed: Str, on.retype: Text) {
       autocapitalize="off"
       spellcheck="false"
       placeholder="example.org/photo.jpg"
-      autofocus={@takes_focus}
+      data-wants-caret={typed.is_empty()}
       value={typed}
-      on.focus={@takes_focus = false}
       on.input={on.retype(value)}
     />
     <small class="address-hint" class.danger={@source is none and not typed.is_blank()}>

@@ -15,7 +15,6 @@ var last_copied: Prose? = none
 
 pub view ProseField(label: Str, content: Prose, on.change: Prose, is_main: Bool = false) {
   var id = page.uuid()
-  var takes_focus = is_main and content.text.is_empty()
   var lacks_selection = false
   var latest: Typing? = none
   var replaced: Stretch? = none
@@ -121,7 +120,7 @@ pub view ProseField(label: Str, content: Prose, on.change: Prose, is_main: Bool 
       <textarea
         id="prose-{@id}"
         value={@shown.text}
-        autofocus={@takes_focus}
+        data-wants-caret={is_main and content.text.is_empty()}
         on.pointerdown={@latest = none}
         on.selectionchange={if @latest?.caret != selection().to { @latest = none }}
         on.beforeinput={@replaced = selection()}
