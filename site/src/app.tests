@@ -1,4 +1,4 @@
-import test_tabs { css, open_tab }
+import test_tabs { BrowserTab, css, open_tab }
 import ./helpers { set_limit }
 
 with test_tabs
@@ -37,6 +37,48 @@ test "on a phone, the warning shows on both sides, and a tap on a row edits it" 
   tab.click(css(".sheet h1"))
   expect tab.value("Title") == "The Watering Can"
   expect tab.is_visible(css(".alarm")) and not tab.overflows_horizontally(css("html"))
+}
+
+fn in_a_short_window() -> (BrowserTab, F64) {
+  tab = open_tab("/")
+  (width, height) = each((667, 331), (683, 325), (320, 300))
+  tab.resize(width, height)
+  (tab, F64(height))
+}
+
+test "in a short window, scrolling brings up the preview and its mark" {
+  set_time_limit(120s)
+  (tab, height) = in_a_short_window()
+  tab.click(css("[role=tab]", text: "Preview"))
+  set_limit(tab, 3000)
+  tab.scroll_by(css("html"), 0.0, 1000.0)
+
+  (stage, foot) = (tab.bounding_box(css(".stage")), tab.bounding_box(css(".sides")).y)
+  (top, bottom) = (max(stage.y, 0.0), min(stage.y + stage.height, foot))
+  expect bottom - top >= height / 2.0
+  expect top < tab.bounding_box(css("#cut .flag")).y < bottom - 20.0
+
+  tab.click("Move it above the cut")
+  expect tab.count(css(".alarm")) == 0
+}
+
+// A click would look for a part that isn't covered.
+fn press_middle(tab: BrowserTab, target: Str) {
+  box = tab.bounding_box(target)
+  tab.point_at(target, box.width / 2.0, box.height / 2.0)
+  tab.pointer_down()
+  tab.pointer_up()
+}
+
+test "in a short window, the rows of a blank newsletter don't cover the tabs" {
+  set_time_limit(120s)
+  (tab, _) = in_a_short_window()
+  for control in ["File", "Start a blank newsletter", "Replace"] { tab.click(control) }
+
+  press_middle(tab, css("[role=tab]", text: "Preview"))
+  expect tab.is_visible(css(".sheet")) and not tab.is_visible("Add heading")
+  press_middle(tab, css("[role=tab]", text: "Write"))
+  expect tab.is_visible("Add heading") and not tab.is_visible(css(".sheet"))
 }
 
 test "no run of clicks and keys breaks the page" {
