@@ -1,12 +1,21 @@
 // Drives a Chromium that has no network. Each request is noted, and answered by the test.
 import { spawn, spawnSync } from "node:child_process";
-import { mkdtempSync } from "node:fs";
+import { existsSync, mkdtempSync, readFileSync } from "node:fs";
 import { rm } from "node:fs/promises";
 import { tmpdir } from "node:os";
-import { join } from "node:path";
+import { extname, join } from "node:path";
 import { setTimeout as sleep } from "node:timers/promises";
 
 const names = [process.env.CHROME, process.env.CHROME_PATH, "chromium", "google-chrome"];
+const types = { ".html": "text/html", ".js": "text/javascript", ".svg": "image/svg+xml" };
+
+export const page = "https://pennypost.example/";
+
+// Answers for the built page's own files.
+export function built(url) {
+  const file = join(process.env.SITE, url.slice(page.length) || "index.html");
+  if (existsSync(file)) return [types[extname(file)], readFileSync(file)];
+}
 
 // `answer` takes an address, and gives a content type and a body, or nothing for a failure.
 export async function withTab(answer, steps) {
@@ -72,8 +81,15 @@ export async function withTab(answer, steps) {
     throw new Error(`this never came true: ${code} ${values}`);
   }
 
-  async function visit(url, width) {
-    const screen = { width, height: 800, deviceScaleFactor: 1, mobile: false };
+  const click = (label) => until((label) => {
+    const all = [...document.querySelectorAll("button, label, [role=menuitem]")];
+    const control = all.find((it) => (it.ariaLabel ?? it.textContent.trim()) === label);
+    control?.click();
+    return control !== undefined;
+  }, label);
+
+  async function visit(url, width, height = 800) {
+    const screen = { width, height, deviceScaleFactor: 1, mobile: false };
     await send("Emulation.setDeviceMetricsOverride", screen);
     await run(() => { window.isOld = true; });
     await send("Page.navigate", { url });
@@ -85,7 +101,7 @@ export async function withTab(answer, steps) {
     ({ sessionId } = await send("Target.attachToTarget", { targetId, flatten: true }));
     await send("Fetch.enable");
     await send("Emulation.setScrollbarsHidden", { hidden: true });
-    await steps({ requests, run, until, visit });
+    await steps({ requests, run, until, click, visit });
   } finally {
     browser.kill();
     await closed;

@@ -2,12 +2,9 @@
 // What only a real browser shows: what the built page asks other sites for, and how an export's
 // pictures are read and laid out.
 import assert from "node:assert/strict";
-import { existsSync, readFileSync } from "node:fs";
-import { extname, join } from "node:path";
-import { withTab } from "./chromium.mjs";
+import { built, page, withTab } from "./chromium.mjs";
 
-const page = "https://pennypost.example/", inbox = "https://inbox.example/";
-const types = { ".html": "text/html", ".js": "text/javascript", ".svg": "image/svg+xml" };
+const inbox = "https://inbox.example/";
 const svg = (width) =>
   `<svg xmlns="http://www.w3.org/2000/svg" width="${width}" height="${width / 2}"/>`;
 let exported = "";
@@ -16,8 +13,7 @@ function answer(url) {
   if (url === inbox) return ["text/html", exported];
   if (url.includes("missing")) return;
   if (!url.startsWith(page)) return ["image/svg+xml", svg(url.includes("icon") ? 20 : 2000)];
-  const file = join(process.env.SITE, url.slice(page.length) || "index.html");
-  if (existsSync(file)) return [types[extname(file)], readFileSync(file)];
+  return built(url);
 }
 
 const described = { description: "Seed packets on a table", link: "a.example/swap" };
@@ -31,14 +27,7 @@ function draft(rows, more) {
   return { rows: { all: all.map((row, id) => ({ ...row, id })), next_id: all.length }, ...more };
 }
 
-await withTab(answer, async ({ requests, run, until, visit }) => {
-  const click = (label) => until((label) => {
-    const all = [...document.querySelectorAll("button, label, [role=menuitem]")];
-    const control = all.find((it) => it.textContent.trim() === label);
-    control?.click();
-    return control !== undefined;
-  }, label);
-
+await withTab(answer, async ({ requests, run, until, click, visit }) => {
   async function open(issue) {
     await click("File");
     await click("Open a draft…");
