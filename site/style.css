@@ -2,7 +2,15 @@
 
 @palette { color: #24508f; gray: warm }
 
-:root { --font-size: 14px }
+:root {
+  --font-size: 14px;
+
+  /* The preview and the list of rows keep this much, whatever is above them. */
+  --least-height: max(50dvh + 1px, 220px);
+}
+
+/* What's scrolled into view stays clear of the Write and Preview tabs. */
+:root:has(.sides) { scroll-padding-bottom: 47px }
 
 /* Rows, and the blocks in a column, are both sortable lists of cards. */
 .cards { display: grid; grid-template-columns: minmax(0, 1fr); gap: 8px }

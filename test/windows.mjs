@@ -79,7 +79,8 @@ await withTab(built, async ({ run, until, click, visit }) => {
     }
 
     await visit(page, width, height);
-    await until(() => !!document.querySelector(".summary"));
+    for (const control of ["File", "Start from the example", "Replace"]) await click(control);
+    await until(() => document.querySelectorAll(".summary").length === 7);
     await check();
     for (const row of [1, 6, 3]) {
       await openRow(row);
@@ -111,6 +112,5 @@ await withTab(built, async ({ run, until, click, visit }) => {
     await check();
     await turnTo("Write");
     await check();
-    await run(() => localStorage.clear());
   }
 });

@@ -1,5 +1,5 @@
 /* The mark takes up no room, so the words around it stay where they were. */
-#cut { margin-inline: -1.5px; border-left: 3px solid #e0452b; scroll-margin: 120px }
+#cut { margin-inline: -1.5px; border-left: 3px solid #e0452b }
 
 .line {
   position: absolute;

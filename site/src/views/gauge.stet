@@ -3,13 +3,14 @@ import icons { Icon }
 import ../draft
 import ../rules/budget
 import ../rules/newsletter { Limit, gmail_limit }
+import ./cut_mark
 
 live size = draft.editions.html.byte_count()
 live limit = draft.current.limit
 
 fn set_limit(bytes: Limit) {
   draft.change(it => it.limit = bytes, burst: :limit)
-  Window.scroll_into_view("cut")
+  cut_mark.scroll_to_mark()
 }
 
 pub view Gauge() {

@@ -24,7 +24,7 @@ fn show(form: Form) {
   if form is :wide | :narrow and draft.open_row is some(id) {
     Window.scroll_into_view("shown-{id}")
   } else {
-    Window.scroll_into_view("cut")
+    cut_mark.scroll_to_mark()
   }
 }
 

@@ -1,5 +1,13 @@
-.desk { display: flex; flex-direction: column; height: 100%; min-height: 0 }
-.scroller { flex: 1; padding: 14px 16px 40px; overflow-y: auto; outline: none; position: relative }
+.desk { display: flex; flex: 1; flex-direction: column; height: 100%; min-height: 0 }
+
+.scroller {
+  position: relative;
+  flex: 1 0 var(--least-height);
+  padding: 14px 16px 40px;
+  overflow-y: auto;
+  outline: none;
+}
+
 .hint { margin: 14px 8px; font-size: 12px; text-align: center }
 
 .adders {
