@@ -1,5 +1,9 @@
 # Reviews
 
+Three of these bugs are still open: 4 and 5 of the first review, which are about bold, and 4 of the
+second, about a Russian keyboard. The rest are fixed. The owner has answered each question: those
+things stay as they are, and README.md gives them as limits.
+
 ## 2027-01-08, of 75e6d45
 
 Five bugs, all in the editor. None was found in the exports, the footnotes, the sizes or the limit's
