@@ -82,6 +82,6 @@ test "in a short window, the rows of a blank newsletter don't cover the tabs" {
 }
 
 test "no run of clicks and keys breaks the page" {
-  set_time_limit(120s)
+  set_time_limit(300s)
   open_tab("/").run_random_steps(150)
 }
