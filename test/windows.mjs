@@ -15,21 +15,23 @@ async function faultsIn(scope) {
   await Promise.allSettled(document.getAnimations().map((it) => it.finished));
   await new Promise(requestAnimationFrame);
 
+  const screen = new DOMRect(0, 0, innerWidth, innerHeight);
+  const middleOf = (box) => ({ x: box.x + box.width / 2, y: box.y + box.height / 2 });
+  const showsAt = (element, x, y) => element.contains(document.elementFromPoint(x, y));
+
   function bringUp(element) {
     for (let box = element.parentElement; box; box = box.parentElement) {
       const isPage = box === document.documentElement;
-      if (!(isPage ? /visible|auto/ : /auto|scroll/).test(getComputedStyle(box).overflowY)) continue;
-      const frame = isPage ? new DOMRect(0, 0, innerWidth, innerHeight) : box.getBoundingClientRect();
+      const scrolls = isPage ? /visible|auto/ : /auto|scroll/;
+      if (!scrolls.test(getComputedStyle(box).overflowY)) continue;
+      const frame = isPage ? screen : box.getBoundingClientRect();
       const [from, to] = [middleOf(element.getBoundingClientRect()), middleOf(frame)];
       box.scrollBy(from.x - to.x, from.y - to.y);
     }
   }
 
-  const middleOf = (box) => ({ x: box.x + box.width / 2, y: box.y + box.height / 2 });
-  const showsAt = (element, x, y) => element.contains(document.elementFromPoint(x, y));
-  const faults = [];
-
-  for (const element of document.querySelectorAll(`${scope} :is(button, input, textarea, .alarm p, .reminder)`)) {
+  const faults = [], wanted = "button, input, textarea, .alarm p, .reminder";
+  for (const element of document.querySelectorAll(`${scope} :is(${wanted})`)) {
     if (!element.checkVisibility() || element.disabled || element.type === "file") continue;
     bringUp(element);
     const { x, y } = middleOf(element.getBoundingClientRect());
@@ -52,7 +54,7 @@ await withTab(built, async ({ run, until, click, visit }) => {
     console.log(`Everything can be reached at ${width} by ${height}.`);
     const check = async (scope = ".app") => assert.deepEqual(await run(faultsIn, scope), []);
     const turnTo = (side) => width < 1000 && click(side);
-    const openRow = (index) => run((at) => document.querySelectorAll(".summary")[at].click(), index);
+    const openRow = (row) => run((at) => document.querySelectorAll(".summary")[at].click(), row);
 
     async function checkPopup(opener, scope) {
       await run((label) => [...document.querySelectorAll("button")]

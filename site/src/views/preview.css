@@ -2,7 +2,15 @@
 .bar { display: flex; flex: none; flex-wrap: wrap; border-bottom: 1px solid var(--border) }
 .bar :global([role=tablist]) { flex: auto; margin: 0 0 -1px; padding-inline: 20px }
 .bar label { align-self: center; margin: 0; padding: 6px 20px; font-size: 12.5px }
-.stage { flex: 1 0 var(--least-height); margin: 0; padding: 0; overflow: auto; background: var(--muted) }
+
+.stage {
+  flex: 1 0 var(--least-height);
+  margin: 0;
+  padding: 0;
+  overflow: auto;
+  background: var(--muted);
+}
+
 .source { min-height: 100%; background: var(--background) }
 
 .typescript {
