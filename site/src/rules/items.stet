@@ -1,7 +1,7 @@
 // What a row says, line by line. Both editions are written from these items, and neither of them
 // looks inside a block.
 import ./address { Address }
-import ./blocks { Block, Entry, Picture, Unsubscribe, Width }
+import ./blocks { Block, Button, Entry, Picture, Unsubscribe, Width }
 import ./letters { Letter }
 import ./prose { Phrase, Prose, said_in }
 import ./rows { Row, Tone }
@@ -105,7 +105,6 @@ fn column_of(stack: [Entry], percent: Int) -> Column {
 pub fn block_items(block: Block) -> List<Item> {
   claim letters_of(said_by(result)) == typed.in_block(block)
   claim pictured_by(result) == typed.pictures_in_block(block)
-  claim if block is :button(_) { result.is_empty() == (typed.in_block(block).size == 0) }
 
   match block {
     :heading(heading) => {
@@ -114,15 +113,24 @@ pub fn block_items(block: Block) -> List<Item> {
     :story(story) => labeled(story.label, :subheading, story.title) + lines(:paragraph, story.body)
     :list(prose) => lines(:bullet, prose)
     :quote(quote) => lines(:quotation, Prose(quote.words)) + line(:label, quote.speaker)
-    :button(button) => line(:button, button.label, button.address)
+    :button(button) => button_items(button)
     :divider => [Item { role: :rule }]
     :picture(picture) => picture_items(picture) + caption_items(picture.caption)
   }
 }
 
+pub fn button_items(button: Button) -> List<Item> {
+  spec wanted = typed.in_field(button.label, Address.read(button.address))
+  claim letters_of(said_by(result)) == wanted and result.is_empty() == (wanted.size == 0)
+  claim pictured_by(result) == []
+
+  line(:button, button.label, button.address)
+}
+
 // If there's no picture to show, its description is an ordinary paragraph.
 fn picture_items(picture: Picture) -> List<Item> {
   claim said_by(result) == said_by(description_items(picture))
+  claim pictured_by(result) == typed.pictures_in_block(:picture(picture))
 
   described = description_items(picture)
   source = Source.read(picture.address) else return described
@@ -139,6 +147,7 @@ pub fn description_items(picture: Picture) -> List<Item> {
 
 fn caption_items(caption: Prose) -> List<Item> {
   claim letters_of(said_by(result)) == typed.in_prose(caption)
+  claim pictured_by(result) == []
 
   all = lines(:small_print, caption)
   if all.is_empty() { [] } else { [Item { ..all[0], is_tight: true }] + all[1..] }
@@ -160,6 +169,7 @@ fn unsubscribe_items(block: Unsubscribe) -> List<Item> {
 
 fn labeled(label: Str, role: Role, title: Str) -> List<Item> {
   claim letters_of(said_by(result)) == typed.in_field(label, none) + typed.in_field(title, none)
+  claim pictured_by(result) == []
 
   above = line(:label, label)
   above + line(role, title).map(item => Item { ..item, is_tight: not above.is_empty() })

@@ -76,7 +76,7 @@ fn for_block(block: Block) -> List<Reminder> {
   match block {
     :story(story) => for_prose(story.body)
     :list(lines) => for_prose(lines)
-    :button(_) if items.block_items(block).is_empty() => [:wordless_button]
+    :button(button) if items.button_items(button).is_empty() => [:wordless_button]
     :button(button) if Address.read(button.address) is none => [:unlinked]
     :button(_) | :heading(_) | :quote(_) | :divider => []
     :picture(picture) => for_picture(picture) + for_prose(picture.caption)
