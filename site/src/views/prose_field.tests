@@ -297,3 +297,36 @@ test "a link that's being typed over ends at Page Up, even if Page Down brings t
 
   expect tab.value("Text") == "a yx" and links_shown(tab) == ["y"]
 }
+
+test "typing over a link goes on after tabbing out of the field and back" {
+  set_time_limit(120s)
+  tab = with_the_guide_selected()
+  type_keys(tab, "the")
+  for key in ["tab", "shift+tab"] { tab.press(key) }
+  type_keys(tab, " guide")
+
+  expect copied_plain(tab).contains("and read the guide [1] for next time.\n")
+  expect copied_plain(tab).contains("\n[1] https://alderlane.example/seeds\n")
+  expect links_shown(tab) == ["the guide"]
+}
+
+test "typing over a link goes on after a paste of ordinary words, but not after one of bold words" {
+  set_time_limit(120s)
+  (copied, ending, linked, bold) = each(
+    ("Nothing", "Nothing much [1]", "Nothing much", "Saturday, March 13"),
+    ("March", "March [1] much", "March", "Saturday, March 13|March"),
+  )
+  tab = open_tab("/")
+  open_row(tab, "The seed swap is back")
+  tab.press_in("Text", "ctrl+end")
+  for _ in tab.value("Text").cut_last_text(copied).1?.char_list() else [] { tab.press("left") }
+  for _ in copied.chars { tab.press("shift+left") }
+  for key in ["ctrl+c", "ctrl+end"] { tab.press(key) }
+  for _ in " for next time.".chars { tab.press("left") }
+  for _ in "our guide to saving seed".chars { tab.press("shift+left") }
+  tab.press("ctrl+v")
+  type_keys(tab, " much")
+
+  expect copied_plain(tab).contains("and read {ending} for next time.\n")
+  expect links_shown(tab) == [linked] and bold_shown(tab).join("|") == bold
+}
