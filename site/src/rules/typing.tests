@@ -56,7 +56,7 @@ fn Model.stop(edit self) {
 // The link is bold too. Its letters are like the new ones, so the texts alone don't show an edit.
 fn check_keys(keys: [Key]) {
   link = Stretch { from: 2, to: 6 }
-  var prose = Prose("a a🌱 aa "), latest: Typing? = none
+  var prose = Prose("a a🌱 aa "), typing = Typing()
   prose.toggle_bold(link)
   prose.set_address(prose.add_link(link), "a.org")
 
@@ -71,16 +71,14 @@ fn check_keys(keys: [Key]) {
   for key in keys {
     if key is :move(one_end, other_end) {
       model.select(one_end, other_end)
-      latest = none
+      typing.notice(:pointer)
       continue
     }
 
-    selection = model.selection
+    typing.before_input(model.selection)
     model.press(key)
     text = Text.from_chars(model.cells.map(cell => cell.character))
-    typed = after(latest, prose, Input { selection, text, caret: model.selection.to })
-    prose = typed.prose
-    latest = typed
+    prose = typing.retype(prose, Input { text, caret: model.selection.to }, none).prose
 
     marks = prose.runs()
       .flat_map(run => run.text.char_list().map(_ => (run.link is not none, run.is_bold)))
@@ -108,20 +106,13 @@ test "so it is for any five keys over all of a link, over a part of it, or past 
 
 // In "a map b", where "map" is a link. Each step has what the input method selects, and puts there.
 fn linked_after_composing(steps: [(Size, Size, Str)]) -> List<Text> {
-  var prose = Prose("a map b"), latest: Typing? = none
+  var prose = Prose("a map b"), typing = Typing()
   prose.set_address(prose.add_link(Stretch { from: 2, to: 5 }), "a.org")
   for (from, to, word) in steps {
     text = prose.text[..from] + word + prose.text[to..]
-    input = Input {
-      selection: Stretch { from, to },
-      text,
-      caret: from + word.size,
-      is_composing: true,
-    }
-
-    typed = after(latest, prose, input)
-    prose = typed.prose
-    latest = typed
+    input = Input { text, caret: from + word.size, is_composing: true }
+    typing.before_input(Stretch { from, to })
+    prose = typing.retype(prose, input, none).prose
   }
 
   prose.links.map(link => copy prose.words_in(link.over))
@@ -134,4 +125,24 @@ test "a slip is corrected in the same way with an input method" {
 
 test "one that backspaces through a link's own word still removes the link" {
   expect linked_after_composing([(2, 5, "ma"), (2, 4, "m"), (2, 3, ""), (2, 2, "p")]) == []
+}
+
+test "a run of keys ends when the caret may have moved, but not at any other key" {
+  (move, linked) = each(
+    (Move.pointer, "x"),
+    (Move.key("ArrowUp"), "x"),
+    (Move.key("End"), "x"),
+    (Move.caret_at(2), "x"),
+    (Move.caret_at(3), "xy"),
+    (Move.key("Tab"), "xy"),
+  )
+  var prose = Prose("a map b"), typing = Typing()
+  prose.set_address(prose.add_link(Stretch { from: 2, to: 5 }), "a.org")
+  typing.before_input(Stretch { from: 2, to: 5 })
+  prose = typing.retype(prose, Input { text: "a x b", caret: 3 }, none).prose
+
+  typing.notice(move)
+  typing.before_input(Stretch { from: 3, to: 3 })
+  prose = typing.retype(prose, Input { text: "a xy b", caret: 4 }, none).prose
+  expect prose.words_in(prose.links[0].over) == linked
 }

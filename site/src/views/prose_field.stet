@@ -16,9 +16,7 @@ var last_copied: Prose? = none
 pub view ProseField(label: Str, content: Prose, on.change: Prose, is_main: Bool = false) {
   var id = page.uuid()
   var lacks_selection = false
-  var latest: Typing? = none
-  var replaced: Stretch? = none
-  var paste_start: Size? = none
+  var typing = Typing()
   live shown = content.without_returns()
 
   fn selection() -> Stretch { selection_in("prose-{@id}") }
@@ -34,33 +32,20 @@ pub view ProseField(label: Str, content: Prose, on.change: Prose, is_main: Bool 
     if not selected.is_empty() { @last_copied = @shown.excerpt(selected) }
   }
 
-  fn before_paste(text: Str) {
-    @replaced = selection()
-    if not text.is_empty() { @paste_start = selection().from }
-  }
-
   fn retype(text: Str, event: TextEvent) {
-    caret = selection().to
-    var before = copy @shown
-    if event.input_type == "deleteByCut" { before.even_out_links() }
-    selected = @replaced.take() else Stretch { from: caret, to: caret }
-    input = Input { selection: selected, text, caret, is_composing: event.is_composing }
-    typed = typing.after(@latest, before, input)
-    @latest = typed
-
-    var changed = copy typed.prose
-    if @paste_start.take() is some(start)
-        and @last_copied is some(copied)
-        and changed.words_in(Stretch { from: start, to: caret }) == copied.text {
-      changed.mark_pasted(start, copied)
-      draft.end_burst()
-
-      // If the next key counted as typing these words again, they'd lose what they brought.
-      if copied != Prose(copied.text) { @latest = none }
+    input = Input {
+      text,
+      caret: selection().to,
+      is_cut: event.input_type == "deleteByCut",
+      is_composing: event.is_composing,
     }
 
+    retyped = @typing.retype(@shown, input, @last_copied)
+
+    // Moving words takes two steps to undo, however soon the paste follows the cut.
+    if retyped.is_copied_words { draft.end_burst() }
     @lacks_selection = false
-    on.change(changed)
+    on.change(retyped.prose)
   }
 
   fn toggle_bold() {
@@ -90,12 +75,7 @@ pub view ProseField(label: Str, content: Prose, on.change: Prose, is_main: Bool 
     Window.focus("prose-{@id}")
   }
 
-  // The browser tells of a change of selection late, so it can miss a move that's soon undone.
-  fn press(key: KeyEvent) {
-    if key.key is "Home" | "End" | "PageUp" | "PageDown" or key.key.starts_with("Arrow") {
-      @latest = none
-    }
-
+  fn run_shortcut(key: KeyEvent) {
     if key.alt or not (key.ctrl or key.meta) { return }
     match key.key.lower_ascii() {
       "b" => toggle_bold()
@@ -121,14 +101,17 @@ pub view ProseField(label: Str, content: Prose, on.change: Prose, is_main: Bool 
         id="prose-{@id}"
         value={@shown.text}
         data-wants-caret={is_main and content.text.is_empty()}
-        on.pointerdown={@latest = none}
-        on.selectionchange={if @latest?.caret != selection().to { @latest = none }}
-        on.beforeinput={@replaced = selection()}
+        on.pointerdown={@typing.notice(:pointer)}
+        on.selectionchange={@typing.notice(:caret_at(selection().to))}
+        on.beforeinput={@typing.before_input(selection())}
         on.copy={remember_selection()}
         on.cut={remember_selection()}
-        on.paste={before_paste(event.text)}
+        on.paste={@typing.before_paste(selection(), event.text)}
         on.input={retype(value, event)}
-        on.keydown={press(event)}
+        on.keydown={
+          @typing.notice(:key(event.key))
+          run_shortcut(event)
+        }
       ></textarea>
     </div>
   </div>
