@@ -1,7 +1,6 @@
-import json
 import test_tabs { css, open_tab }
-import ./helpers { choose, copied_html, copied_plain, open_file, open_row, plain_text }
-import ./rules/repeats { swap_issue, swap_issue_in_plain }
+import ./helpers { choose, copied_html, copied_plain, open_issue, open_row, plain_text }
+import ./rules/fixtures { swap_issue, swap_issue_in_plain }
 
 with test_tabs
 
@@ -34,7 +33,7 @@ test "a download has the bytes that a copy reports" {
 
 test "a draft that repeats an address lists it once, whether previewed, copied or downloaded" {
   tab = open_tab("/")
-  open_file(tab, json.encode(swap_issue()))
+  open_issue(tab, swap_issue())
   choose(tab, "Download the plain text")
   expect tab.downloads()[0].text() == swap_issue_in_plain
   expect copied_plain(tab) == swap_issue_in_plain
@@ -44,7 +43,7 @@ test "a draft that repeats an address lists it once, whether previewed, copied o
 
 test "a footnote outlasts the row that linked to it first, and Undo brings the numbers back" {
   tab = open_tab("/")
-  open_file(tab, json.encode(swap_issue()))
+  open_issue(tab, swap_issue())
   open_row(tab, "Seed packets")
   tab.click("Delete row")
   expect copied_plain(tab)

@@ -1,4 +1,6 @@
+import json
 import test_tabs { BrowserTab, css, wait }
+import ./rules/newsletter { Newsletter }
 
 pub fn row_titles(tab: BrowserTab) -> List<Text> { tab.texts(css(".summary strong")) }
 
@@ -33,6 +35,8 @@ pub fn open_file(tab: BrowserTab, text: Str) {
   tab.drop_files(css(".drop-zone"), ["march.json"])
   wait(1s)
 }
+
+pub fn open_issue(tab: BrowserTab, issue: Newsletter) { open_file(tab, json.encode(issue)) }
 
 pub fn set_limit(tab: BrowserTab, bytes: Int) {
   tab.type("Limit in bytes", "{bytes}")

@@ -1,12 +1,12 @@
 import unicode
-import ./blocks { Block, Button, Heading, Picture, Quote, Story }
+import ./blocks { Block, Heading, Picture, Quote, Story }
+import ./fixtures { button, row_of, with_links }
 import ./items { band_of }
 import ./prose { Prose }
-import ./rows { Row }
 import ./stretch { Stretch }
 
 fn printed(all: [Block]) -> Text {
-  sections = all.map(block => plain.section(band_of(Row { body: :single(block) })))
+  sections = all.map(block => plain.section(band_of(row_of(block))))
   print(sections).map(piece => piece.text).join("")
 }
 
@@ -44,14 +44,12 @@ test "each kind of block has a plain form" {
 }
 
 test "every new address gets the next number, and words with no address get none" {
-  var body = Prose("Our map.")
-  link = body.add_link(Stretch { from: 4, to: 7 })
-  body.set_address(link, "b.org/?x&y")
+  body = with_links("Our map.", [("map", "b.org/?x&y")])
   expect printed([
-    :button(Button { label: "Join", address: "a.org" }),
-    :button(Button { label: "Soon", address: "javascript:go()" }),
+    button("Join", "a.org"),
+    button("Soon", "javascript:go()"),
     :story(Story { body }),
-    :button(Button { label: "Join now", address: "a.org" }),
+    button("Join now", "a.org"),
   ]) == """
     Join [1]
 
@@ -67,44 +65,37 @@ test "every new address gets the next number, and words with no address get none
     """
 }
 
-// Each link is from one character up to another.
-fn story_with(text: Str, links: [(Size, Size)]) -> Block {
-  var body = Prose(text)
-  for (from, to) in links {
-    link = body.add_link(Stretch { from, to })
-    body.set_address(link, "a.org/{link}")
-  }
-
-  :story(Story { body })
-}
-
-fn first_line(text: Str, links: [(Size, Size)]) -> Text {
-  printed([story_with(text, links)]).cut('\n').0
+// Each of the linked words leads to an address of its own.
+fn first_line(text: Str, linked: [Str]) -> Text {
+  addresses = List.filled_by(linked.size, at => "a.org/{at}")
+  body = with_links(text, List.filled_by(linked.size, at => (linked[at], addresses[at][..])))
+  printed([:story(Story { body })]).cut('\n').0
 }
 
 test "a number waits for the end of the word that its link ends in" {
-  expect first_line("See the maps.", [(8, 11)]) == "See the maps [1]."
-  expect first_line("Tom’s plot", [(0, 3)]) == "Tom’s [1] plot"
-  expect first_line("Tom's plot", [(0, 4)]) == "Tom's [1] plot"
-  expect first_line("greenhouse key", [(0, 5), (5, 10)]) == "greenhouse [1] [2] key"
-  expect first_line("greenhouse key", [(0, 5), (5, 14)]) == "greenhouse [1] key [2]"
-  expect first_line("cafe\u{301}s", [(0, 4)]) == "cafe\u{301}s [1]"
-  expect first_line("请看地图再来。谢谢", [(2, 4)]) == "请看地图再来 [1]。谢谢"
+  expect first_line("See the maps.", ["map"]) == "See the maps [1]."
+  expect first_line("Tom’s plot", ["Tom"]) == "Tom’s [1] plot"
+  expect first_line("Tom's plot", ["Tom'"]) == "Tom's [1] plot"
+  expect first_line("greenhouse key", ["green", "house"]) == "greenhouse [1] [2] key"
+  expect first_line("greenhouse key", ["green", "house key"]) == "greenhouse [1] key [2]"
+  expect first_line("cafe\u{301}s", ["cafe"]) == "cafe\u{301}s [1]"
+  expect first_line("请看地图再来。谢谢", ["地图"]) == "请看地图再来 [1]。谢谢"
 }
 
 test "any other number stays with its link" {
-  expect first_line("map-making", [(0, 3)]) == "map [1]-making"
-  expect first_line("map-making", [(0, 4)]) == "map- [1]making"
-  expect first_line("the plots’ map", [(4, 9)]) == "the plots [1]’ map"
-  expect first_line("map\ns", [(0, 3)]) == "map [1]"
+  expect first_line("map-making", ["map"]) == "map [1]-making"
+  expect first_line("map-making", ["map-"]) == "map- [1]making"
+  expect first_line("the plots’ map", ["plots"]) == "the plots [1]’ map"
+  expect first_line("map\ns", ["map"]) == "map [1]"
 }
 
 test "a number comes before the spaces that end a button, a description or a line of a link" {
   (typed, shown) = each(("\u{a0}", "\u{a0}"), ("\u{1}", " "), (" \u{2003}", " \u{2003}"))
+  lines = "Peas{typed}\nBeans\t"
   expect printed([
-    :button(Button { label: "Join{typed}", address: "a.org/0" }),
+    button("Join{typed}", "a.org/0"),
     :picture(Picture { address: "a.org/map.png", description: "Map{typed}", link: "a.org/0" }),
-    story_with("Peas{typed}\nBeans\t", [(0, 11 + typed.char_count())]),
+    :story(Story { body: with_links(lines, [(lines, "a.org/0")]) }),
   ])
     == "Join [1]{shown}\n\n(Map [1]{shown})\n\nPeas [1]{shown}\nBeans [1] \n\n[1] https://a.org/0\n"
 }

@@ -1,9 +1,9 @@
 // These read the exports back with Stet's HTML tokenizer, which shares no code with the writer.
 import html
 import unicode
-import ./blocks { Button, Quote, Unsubscribe }
+import ./blocks { Quote }
+import ./fixtures { button, issue_of, row_of }
 import ./recipes { Recipe }
-import ./rows { Row, Rows }
 
 const harmless_tags: List<Text> =
   "html head meta body table tr td div h1 h2 h3 p ul li b a img".words().map(it => "{it}")
@@ -132,12 +132,13 @@ test "so do those with pictures, whatever is missing from them" {
   check_exports(recipe)
 }
 
-fn only_unsubscribe() -> Rows { Rows(Unsubscribe { address: "a.org/stop" }) }
+const stop = "a.org/stop"
+
+// It makes the plain edition's footnotes come later than the HTML's unsubscribe row.
+const long_quote = row_of(:quote(Quote { words: "dig ".repeat(1000) }))
 
 test "the warning starts one byte short of the unsubscribe row's end" {
-  var all = only_unsubscribe()
-  all.insert(1, Row { body: :single(:divider) })
-  message = compose(Newsletter { rows: all })
+  message = compose(issue_of([], below: [row_of(:divider)], way_out: stop))
 
   ending = "Unsubscribe</a></p></td></tr>\n"
   end = message.html.text.cut_text(ending).0.size + ending.size
@@ -146,23 +147,20 @@ test "the warning starts one byte short of the unsubscribe row's end" {
 }
 
 test "there's a warning if only the plain edition's unsubscribe footnote is cut" {
-  var all = only_unsubscribe()
-  all.insert(1, Row { body: :single(:quote(Quote { words: "dig ".repeat(1000) })) })
-  message = compose(Newsletter { rows: all })
-  expect message.loses_unsubscribe(3000) and not message.html.cuts(all.unsubscribe_id(), 3000)
+  issue = issue_of([], below: [long_quote], way_out: stop)
+  message = compose(issue)
+  expect message.loses_unsubscribe(3000)
+    and not message.html.cuts(issue.rows.unsubscribe_id(), 3000)
 }
 
 test "a footnote that the unsubscribe block shares counts, whichever row linked to it first" {
-  var all = only_unsubscribe()
-  all.insert(1, Row { body: :single(:quote(Quote { words: "dig ".repeat(1000) })) })
-  all.insert(2, Row { body: :single(:button(Button { label: "Book", address: "a.org/swap" })) })
-  leave = Button { label: "Leave", address: "a.org/stop" }
-  all.insert(each(0, 1), Row { body: :single(:button(leave)) })
-  message = compose(Newsletter { rows: all })
+  var issue = issue_of([], below: [long_quote, row_of(button("Book", "a.org/swap"))], way_out: stop)
+  issue.rows.insert(each(0, 1), row_of(button("Leave", stop)))
+  message = compose(issue)
 
   // The last footnote isn't one that the block needs.
   expect message.plain.text.ends_with("\n\n[1] https://a.org/stop\n[2] https://a.org/swap\n")
   end = message.plain.byte_count() - "[2] https://a.org/swap\n".size
-  expect not message.html.cuts(all.unsubscribe_id(), end - 1)
+  expect not message.html.cuts(issue.rows.unsubscribe_id(), end - 1)
   expect message.loses_unsubscribe(end - 1) and not message.loses_unsubscribe(end)
 }

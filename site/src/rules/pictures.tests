@@ -1,46 +1,13 @@
 // What both editions make of a picture, whose rules run through several modules.
 import html
-import ./blocks { Block, Columns, Picture, Split, Unsubscribe, Width }
+import ./blocks { Block, Columns, Picture, Split, Width }
+import ./fixtures { issue_of, row_of, seed_packets, seed_packets_in_plain }
 import ./message { Message, compose }
 import ./newsletter { Newsletter }
-import ./prose { Prose }
 import ./reminders
-import ./rows { Body, Row, Rows, Tone }
-import ./stretch { Stretch }
+import ./rows { Body, Row, Tone }
 
-pub fn seed_packets() -> Picture {
-  var caption = Prose("Photo: the garden club")
-  link = caption.add_link(Stretch { from: 11, to: 22 })
-  caption.set_address(link, "club@a.example")
-  Picture {
-    address: "a.example/swap.jpg",
-    description: "Seed packets on a table",
-    link: "a.example/swap",
-    caption,
-  }
-}
-
-pub const seed_packets_in_plain = """
-  (Seed packets on a table [1])
-  Photo: the garden club [2]
-
-  Unsubscribe [3]
-
-  [1] https://a.example/swap
-  [2] mailto:club@a.example
-  [3] *|UNSUB|*
-
-  """
-
-pub fn row_of(picture: Picture) -> Row { Row { body: :single(:picture(picture)) } }
-
-pub fn issue_with(row: Row) -> Newsletter {
-  var all = Rows(Unsubscribe { address: "*|UNSUB|*" })
-  all.insert(0, row)
-  Newsletter { rows: all }
-}
-
-fn message_with(picture: Picture) -> Message { compose(issue_with(row_of(picture))) }
+fn message_with(picture: Picture) -> Message { compose(issue_of([row_of(:picture(picture))])) }
 
 // One attribute of each tag that has this name.
 fn values(message: Message, tag_name: Str, attribute: Str) -> List<Text> {
@@ -62,7 +29,7 @@ test "a picture is in its link, above its caption, and is described in the plain
       + `<a href="mailto:club@a.example" style="color:#2f6142;text-decoration:underline">`
       + `garden club</a></p></td></tr>`
   expect message.plain.text == seed_packets_in_plain
-  expect reminders.for_row(row_of(seed_packets())) == []
+  expect reminders.for_row(row_of(:picture(seed_packets()))) == []
 }
 
 test "with no usable address, the description is a linked paragraph" {
@@ -79,7 +46,7 @@ test "with no usable address, the description is a linked paragraph" {
   )
   picture = Picture { ..seed_packets(), address }
   message = message_with(picture)
-  expect reminders.for_row(row_of(picture)) == [:no_picture]
+  expect reminders.for_row(row_of(:picture(picture))) == [:no_picture]
   expect not message.html.text.contains("<img")
   expect message.html.text.contains(
     `<p style="margin:0;font:16px/24px Arial,sans-serif;color:#2a2a28">`
@@ -97,7 +64,7 @@ test "an ampersand in the address is escaped" {
 test "with no description, a picture is decoration, and loses its link" {
   picture = Picture { ..seed_packets(), description: "   " }
   message = message_with(picture)
-  expect reminders.for_row(row_of(picture)) == [:undescribed]
+  expect reminders.for_row(row_of(:picture(picture))) == [:undescribed]
   expect values(message, "img", "alt") == [""]
   expect values(message, "a", "href") == ["mailto:club@a.example", "*|UNSUB|*"]
   expect message.plain.text
@@ -121,7 +88,7 @@ fn pixels(split: Split?, width: Width) -> Text {
     none => :single(block)
   }
 
-  issue = issue_with(Row { body, tone: each(Tone.plain, Tone.solid) })
+  issue = issue_of([Row { body, tone: each(Tone.plain, Tone.solid) }])
   values(compose(Newsletter { ..issue, merges_wrappers: each(true, false) }), "img", "width")
     .join(" ")
 }
@@ -145,6 +112,6 @@ test "a picture's width is its share of what text has there, merged or not" {
 
 test "a blocked picture's description is dark on a light row, and white on a solid one" {
   (tone, color) = each((Tone.plain, "#2a2a28"), (Tone.tinted, "#2a2a28"), (Tone.solid, "#ffffff"))
-  message = compose(issue_with(Row { ..row_of(seed_packets()), tone }))
+  message = compose(issue_of([Row { ..row_of(:picture(seed_packets())), tone }]))
   expect values(message, "img", "style")[0].ends_with(";color:{color}")
 }

@@ -1,8 +1,6 @@
-// The link is on "here".
-fn invitation() -> Prose {
-  link = Link { over: Stretch { from: 7, to: 11 }, address: "example.org" }
-  Prose { text: "🌱 Sign here today", links: [link] }
-}
+import ./fixtures { with_links }
+
+fn invitation() -> Prose { with_links("🌱 Sign here today", [("here", "example.org")]) }
 
 // `typed` has a bar where the caret ends up.
 fn linked_after(typed: Str) -> List<Text> {
@@ -119,25 +117,21 @@ fn links_of(prose: Prose) -> List<Text> {
   prose.links.map(link => "{prose.words_in(link.over)}→{link.address}")
 }
 
-fn map_linked_to(address: Str) -> Prose {
-  Prose { text: "(map)", links: [Link { over: Stretch { from: 1, to: 4 }, address }] }
-}
-
 test "inside a link, pasted words keep their own link, and the rest join that one" {
   middle = Stretch { from: 9, to: 9 }
-  expect links_of(pasted(invitation(), middle, map_linked_to("a.org")))
+  expect links_of(pasted(invitation(), middle, with_links("(map)", [("map", "a.org")])))
     == ["he(→example.org", "map→a.org", ")re→example.org"]
-  expect links_of(pasted(invitation(), middle, map_linked_to("example.org")))
+  expect links_of(pasted(invitation(), middle, with_links("(map)", [("map", "example.org")])))
     == ["he(map)re→example.org"]
 }
 
 test "a link that's pasted over all of another takes its place" {
-  copied = map_linked_to("a.org").excerpt(Stretch { from: 1, to: 4 })
+  copied = with_links("(map)", [("map", "a.org")]).excerpt(Stretch { from: 1, to: 4 })
   expect links_of(pasted(invitation(), Stretch { from: 7, to: 11 }, copied)) == ["map→a.org"]
 }
 
 test "a link that a paste splits keeps its weight" {
-  var copied = map_linked_to("a.org")
+  var copied = with_links("(map)", [("map", "a.org")])
   copied.toggle_bold(Stretch { from: 0, to: 5 })
   expect bold_words(pasted(invitation(), Stretch { from: 9, to: 9 }, copied)) == ["map"]
 }

@@ -1,15 +1,9 @@
 import ./blocks { Button, Columns, Picture, Story, Unsubscribe }
+import ./fixtures { with_links }
 import ./rows { Body }
 import ./stretch { Stretch }
 
 const logo = Picture { address: "a.org/logo.png", description: "Our logo" }
-
-fn linked_to(address: Str) -> Prose {
-  var text = Prose("Our map")
-  link = text.add_link(Stretch { from: 4, to: 7 })
-  text.set_address(link, address)
-  text
-}
 
 // Every place where a text with links can stand.
 fn holding(text: Prose) -> List<Row> {
@@ -25,8 +19,9 @@ fn holding(text: Prose) -> List<Row> {
 }
 
 test "a link that won't be exported gets a note, wherever it is" {
-  for row in holding(linked_to(each("", "javascript:go()"))) { expect for_row(row) == [:unlinked] }
-  for row in holding(linked_to("a.org")) { expect for_row(row) == [] }
+  dead = with_links("Our map", [("map", each("", "javascript:go()"))])
+  for row in holding(dead) { expect for_row(row) == [:unlinked] }
+  for row in holding(with_links("Our map", [("map", "a.org")])) { expect for_row(row) == [] }
 }
 
 test "a typed number in brackets gets a note, wherever it is" {
@@ -42,14 +37,14 @@ test "a button that's left out for want of words gets a note" {
 }
 
 test "a link that's left on only a space gets a note" {
-  var text = linked_to("a.org")
+  var text = with_links("Our map", [("map", "a.org")])
   text.retype("Our  ", Stretch { from: 4, to: 5 })
   for row in holding(text) { expect for_row(row) != [] }
 }
 
 test "so does any link or button that a reader couldn't see, wherever it is" {
   unseen = each("\u{200e}", "\u{ad}", "\u{202a} \u{202c}", "\u{fe0f}\u{a0}", "\u{7f}\n")
-  var text = linked_to("a.org")
+  var text = with_links("Our map", [("map", "a.org")])
   text.retype("Our {unseen}", Stretch { from: 4, to: 4 + unseen.char_count() })
 
   labeled: List<Row> = [
@@ -103,26 +98,20 @@ table address_of(target: Target) -> Str {
   :untyped => ""
 }
 
-fn prose_of(parts: [Linked]) -> Prose {
-  var text = Prose(parts.map(part => words_of(part.wording)).join("")), from = 0
-  for part in parts {
-    to = from + words_of(part.wording).char_count()
-    text.set_address(text.add_link(Stretch { from, to }), address_of(part.target))
-    from = to
-  }
-
-  text
+fn text_of(parts: [Linked]) -> Prose {
+  links = parts.map(part => (words_of(part.wording), address_of(part.target)))
+  with_links(links.map(link => link.0).join(""), links)
 }
 
 fn block_of(faulty: Faulty) -> Block {
   match faulty {
-    :text(parts) => :list(prose_of(parts))
+    :text(parts) => :list(text_of(parts))
     :button(it) => :button(Button { label: words_of(it.wording), address: address_of(it.target) })
     :picture(loads, it, caption) => :picture(Picture {
       address: if loads { logo.address } else { "logo" },
       description: words_of(it.wording),
       link: address_of(it.target),
-      caption: prose_of(caption),
+      caption: text_of(caption),
     })
   }
 }
@@ -144,7 +133,7 @@ test "a text's notes show whatever is wrong with the picture or the unsubscribe 
   parts: List<Linked>,
 ) {
   way_out = Unsubscribe {
-    reason: prose_of(parts),
+    reason: text_of(parts),
     label: words_of(beside.wording),
     address: address_of(beside.target),
   }

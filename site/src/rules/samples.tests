@@ -1,6 +1,5 @@
-import codec
 import json
-import sha256
+import ./fixtures { fingerprint }
 import ./message { compose }
 
 // The example, as it was saved before there were pictures.
@@ -32,8 +31,6 @@ const older_draft =
     + `der Lane, or would like one.","bold":[],"links":[]},"label":"Unsubscribe","address":"alderla`
     + `ne.example/unsubscribe"}},"tone":"tinted","is_centered":true}],"next_id":8},"theme":{"palett`
     + `e":"fern","typeface":"classic"},"limit":8000,"merges_wrappers":true}`
-
-pub fn fingerprint(text: Str) -> Text { codec.hex(sha256.sha256(text))[..16] }
 
 test "the example, and an older draft of it, export byte for byte as they did before pictures" {
   issue = each(example(), json.decode<Newsletter>(older_draft))

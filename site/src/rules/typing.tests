@@ -1,3 +1,5 @@
+import ./fixtures { with_links }
+
 type Place = Size where it <= 8
 
 // A move puts the caret somewhere, or selects the words between two places.
@@ -56,9 +58,8 @@ fn Model.stop(edit self) {
 // The link is bold too. Its letters are like the new ones, so the texts alone don't show an edit.
 fn check_keys(keys: [Key]) {
   link = Stretch { from: 2, to: 6 }
-  var prose = Prose("a a🌱 aa "), typing = Typing()
+  var prose = with_links("a a🌱 aa ", [("a🌱 a", "a.org")]), typing = Typing()
   prose.toggle_bold(link)
-  prose.set_address(prose.add_link(link), "a.org")
 
   characters = prose.text.char_list()
   cells = List.filled_by(characters.size, at => Cell {
@@ -106,8 +107,7 @@ test "so it is for any five keys over all of a link, over a part of it, or past 
 
 // In "a map b", where "map" is a link. Each step has what the input method selects, and puts there.
 fn linked_after_composing(steps: [(Size, Size, Str)]) -> List<Text> {
-  var prose = Prose("a map b"), typing = Typing()
-  prose.set_address(prose.add_link(Stretch { from: 2, to: 5 }), "a.org")
+  var prose = with_links("a map b", [("map", "a.org")]), typing = Typing()
   for (from, to, word) in steps {
     text = prose.text[..from] + word + prose.text[to..]
     input = Input { text, caret: from + word.size, is_composing: true }
@@ -136,8 +136,7 @@ test "a run of keys ends when the caret may have moved, but not at any other key
     (Move.caret_at(3), "xy"),
     (Move.key("Tab"), "xy"),
   )
-  var prose = Prose("a map b"), typing = Typing()
-  prose.set_address(prose.add_link(Stretch { from: 2, to: 5 }), "a.org")
+  var prose = with_links("a map b", [("map", "a.org")]), typing = Typing()
   typing.before_input(Stretch { from: 2, to: 5 })
   prose = typing.retype(prose, Input { text: "a x b", caret: 3 }, none).prose
 

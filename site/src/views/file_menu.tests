@@ -1,8 +1,7 @@
-import test_tabs { css, open_tab }
-import ../helpers { choose, copied_html, open_file, open_row, row_titles }
+import test_tabs { BrowserTab, css, open_tab }
+import ../helpers { choose, copied_html, open_file, open_issue, open_row, row_titles }
 import ../rules/blocks { Story }
-import ../rules/prose { Prose }
-import ../rules/rows { Row }
+import ../rules/fixtures { issue_of, row_of, with_links }
 import ../rules/stretch { Stretch }
 
 with test_tabs
@@ -52,7 +51,7 @@ test "a newsletter of a hundred rows is measured, cut at Gmail's limit and rescu
   }
 
   tab = open_tab("/")
-  open_file(tab, json.encode(long))
+  open_issue(tab, long)
   html = copied_html(tab)
   expect tab.texts(css(".margin")) == ["{(html.size - 102_000).with_commas()} over"]
   expect not html.first_bytes(102_000).contains("Unsubscribe</a>")
@@ -62,23 +61,19 @@ test "a newsletter of a hundred rows is measured, cut at Gmail's limit and rescu
   expect tab.count(css(".alarm")) == 0 and tab.count(css("#cut")) == 1
 }
 
-// A draft of one story, in which "See" is bold and "map" is linked.
-fn story_with_gap(gap: Str) -> Text {
-  text = "One{gap}See the map."
-  end = text.char_count() - 1
-  var body = Prose(text)
-  link = body.add_link(Stretch { from: end - 3, to: end })
-  body.set_address(link, "a.example/map")
-  body.toggle_bold(Stretch { from: end - 11, to: end - 8 })
+// Opens a draft of one story, in which "See" is bold and "map" is the only link.
+fn with_a_gap(gap: Str) -> BrowserTab {
+  var body = with_links("One{gap}See the map.", [("map", "a.example/map")])
+  from = "One{gap}".char_count()
+  body.toggle_bold(Stretch { from, to: from + "See".size })
 
-  var issue = samples.blank()
-  issue.rows.insert(0, Row { body: :single(:story(Story { body })) })
-  json.encode(issue)
+  tab = open_tab("/")
+  open_issue(tab, issue_of([row_of(:story(Story { body }))], way_out: ""))
+  tab
 }
 
 test "a story with a carriage return keeps its link when it's typed in" {
-  tab = open_tab("/")
-  open_file(tab, story_with_gap("\r\n"))
+  tab = with_a_gap("\r\n")
   open_row(tab, "One")
   tab.press_in("Text", "ctrl+end")
   tab.press("!")
@@ -90,8 +85,7 @@ test "whatever odd characters a story has, an edit changes just the words that i
   set_time_limit(120s)
   controls = Text.from_chars(List.filled_by(32, code => Char(u8(code))))
   gap = each("\r", "\r\n\r\r\n\n\r", controls, "\u{7f}\u{85}\u{a0}\u{2028}\u{feff}\u{ffff}🌱")
-  tab = open_tab("/")
-  open_file(tab, story_with_gap(gap))
+  tab = with_a_gap(gap)
   before = copied_html(tab)
 
   open_row(tab, "One")

@@ -1,9 +1,7 @@
-import json
 import test_tabs { css, open_tab }
-import ../helpers { open_file, open_row, row_titles }
-import ../rules/blocks { Block, Button, Columns, Picture, Unsubscribe }
-import ../rules/newsletter { Newsletter }
-import ../rules/rows { Rows }
+import ../helpers { open_issue, open_row, row_titles }
+import ../rules/blocks { Block, Columns, Picture }
+import ../rules/fixtures { button, issue_of }
 
 with test_tabs
 
@@ -97,13 +95,10 @@ test "a picture that's decoration hides no note about its caption" {
 }
 
 test "two dead buttons in the column after such a picture get one note" {
-  book = Block.button(Button { label: "Book", address: "a,example/book" })
+  book = button("Book", "a,example/book")
   line = Block.picture(Picture { address: "a.example/line.png" })
-  var all = Rows(Unsubscribe { address: "*|UNSUB|*" })
-  all.insert(0, Row { body: :columns(Columns(:halves, [[line], [book, book]])) })
-
   tab = open_tab("/")
-  open_file(tab, json.encode(Newsletter { rows: all }))
+  open_issue(tab, issue_of([Row { body: :columns(Columns(:halves, [[line], [book, book]])) }]))
   expect tab.texts(css(".reminder")) == [decoration, dead_link]
 }
 

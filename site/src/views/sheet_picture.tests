@@ -1,14 +1,13 @@
-import json
 import test_tabs { BrowserTab, becomes_true, css, open_tab }
-import ../helpers { copied_html, copied_plain, end_of, open_file, open_row, set_limit }
+import ../helpers { copied_html, copied_plain, end_of, open_issue, open_row, set_limit }
 import ../rules/blocks { Picture }
-import ../rules/pictures { issue_with, row_of, seed_packets, seed_packets_in_plain }
+import ../rules/fixtures { issue_of, row_of, seed_packets, seed_packets_in_plain }
 
 with test_tabs
 
 fn with_seed_packets() -> BrowserTab {
   tab = open_tab("/")
-  open_file(tab, json.encode(issue_with(row_of(seed_packets()))))
+  open_issue(tab, issue_of([row_of(:picture(seed_packets()))]))
   tab
 }
 
@@ -116,12 +115,12 @@ test "the switch is off after a reload, and when a draft file is opened in any t
   tab.click("Show pictures")
   expect tab.is_checked("Show pictures")
 
-  other_draft = json.encode(issue_with(row_of(Picture { address: "b.example/spy.gif" })))
+  other_draft = issue_of([row_of(:picture(Picture { address: "b.example/spy.gif" }))])
   match each("reload", "same file", "other file", "other tab") {
     "reload" => tab.reload()
-    "same file" => open_file(tab, json.encode(issue_with(row_of(seed_packets()))))
-    "other file" => open_file(tab, other_draft)
-    else => open_file(open_tab("/"), other_draft)
+    "same file" => open_issue(tab, issue_of([row_of(:picture(seed_packets()))]))
+    "other file" => open_issue(tab, other_draft)
+    else => open_issue(open_tab("/"), other_draft)
   }
 
   expect not tab.is_checked("Show pictures") and tab.count(css("img")) == 0

@@ -1,9 +1,7 @@
-import json
 import test_tabs { css, open_tab }
-import ../helpers { copied_html, copied_plain, end_of, open_file, open_row, row_titles, set_limit }
-import ../rules/blocks { Button, Quote, Unsubscribe }
-import ../rules/newsletter { Newsletter }
-import ../rules/rows { Row, Rows }
+import ../helpers { copied_html, copied_plain, end_of, open_issue, open_row, row_titles, set_limit }
+import ../rules/blocks { Quote }
+import ../rules/fixtures { button, issue_of, row_of }
 
 with test_tabs
 
@@ -59,11 +57,9 @@ test "the warning also shows when only the plain edition loses the link" {
 }
 
 test "so it does when the footnote that's lost is one that an earlier row shares" {
-  var all = Rows(Unsubscribe { address: "*|UNSUB|*" })
-  all.insert(0, Row { body: :single(:button(Button { label: "Leave", address: "*|UNSUB|*" })) })
-  all.insert(2, Row { body: :single(:quote(Quote { words: "dig ".repeat(1000) })) })
+  long_quote = row_of(:quote(Quote { words: "dig ".repeat(1000) }))
   tab = open_tab("/")
-  open_file(tab, json.encode(Newsletter { rows: all }))
+  open_issue(tab, issue_of([row_of(button("Leave", "*|UNSUB|*"))], below: [long_quote]))
 
   end = end_of("\n[1] *|UNSUB|*\n", copied_plain(tab))
   set_limit(tab, end)
