@@ -1,5 +1,5 @@
 import test_tabs { BrowserTab, css, open_tab }
-import ./helpers { set_limit }
+import ./helpers { set_limit, start_blank }
 
 with test_tabs
 
@@ -73,7 +73,7 @@ fn press_middle(tab: BrowserTab, target: Str) {
 test "in a short window, the rows of a blank newsletter don't cover the tabs" {
   set_time_limit(120s)
   (tab, _) = in_a_short_window()
-  for control in ["File", "Start a blank newsletter", "Replace"] { tab.click(control) }
+  start_blank(tab)
 
   press_middle(tab, css("[role=tab]", text: "Preview"))
   expect tab.is_visible(css(".sheet")) and not tab.is_visible("Add heading")

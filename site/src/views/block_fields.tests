@@ -1,5 +1,5 @@
-import test_tabs { BrowserTab, css, open_tab }
-import ../helpers { copied_html, copied_plain, open_row, plain_text }
+import test_tabs { css, open_tab }
+import ../helpers { copied_html, copied_plain, open_row, plain_text, select_words, start_blank }
 
 with test_tabs
 
@@ -28,16 +28,11 @@ test "a button is linked in neither edition until its address is a real one" {
   expect plain_text(tab).contains("[2] https://a.org [3]")
 }
 
-fn select_last(tab: BrowserTab, count: Int) {
-  tab.press_in("Text", "end")
-  for _ in 0..count { tab.press("shift+left") }
-}
-
 test "selected words are linked, stay linked as the text changes, and are unlinked" {
   tab = open_tab("/")
   tab.click("Add story")
   tab.type("Text", "🌱 see map")
-  select_last(tab, 4)
+  select_words(tab, " map")
   tab.click("Link")
   expect tab.is_focused("Link on “map”")
   tab.type("Link on “map”", "a.org")
@@ -59,7 +54,7 @@ test "Bold asks for a selection, and a second press takes it off" {
   tab.click("Bold")
   expect tab.is_visible("Select some words first.")
 
-  select_last(tab, 3)
+  select_words(tab, "now")
   tab.click("Bold")
   expect tab.texts(css(".sheet b")) == ["Saturday, March 13", "now"]
   tab.click("Bold")
@@ -84,7 +79,7 @@ test "each field fills its own part of its block" {
 
 test "each mailing service's unsubscribe tag is exported as it was typed" {
   tab = open_tab("/")
-  for control in ["File", "Start a blank newsletter", "Replace"] { tab.click(control) }
+  start_blank(tab)
   open_row(tab, "Unsubscribe block")
 
   for tag in [

@@ -1,5 +1,5 @@
 import test_tabs { BrowserTab, css, open_tab, role }
-import ../helpers { open_row, plain_text }
+import ../helpers { open_row, plain_text, start_blank }
 import ../rules/kinds { Kind }
 
 with test_tabs
@@ -59,9 +59,8 @@ test "a button that was just added to a column is moved by the keys" {
 test "a new block of any kind gets the caret, and never takes the focus back as it's moved" {
   set_time_limit(120s)
   tab = open_tab("/")
-  for control in ["File", "Start a blank newsletter", "Replace", "Add columns"] {
-    tab.click(control)
-  }
+  start_blank(tab)
+  tab.click("Add columns")
 
   kind = Kind.all[each(0..Kind.all.size)]
   tab.click("Add to column 1")

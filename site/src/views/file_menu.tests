@@ -1,5 +1,7 @@
 import test_tabs { BrowserTab, css, open_tab }
-import ../helpers { choose, copied_html, open_file, open_issue, open_row, row_titles }
+import ../helpers {
+  choose, copied_html, open_file, open_issue, open_row, row_titles, select_words, start_blank,
+}
 import ../rules/blocks { Story }
 import ../rules/fixtures { issue_of, row_of, with_links }
 import ../rules/stretch { Stretch }
@@ -12,8 +14,7 @@ test "starting over asks first, and can be undone" {
   tab.click("Cancel")
   expect row_titles(tab).size == 7
 
-  choose(tab, "Start a blank newsletter")
-  tab.click("Replace")
+  start_blank(tab)
   expect row_titles(tab) == ["Unsubscribe"]
   tab.click("Undo")
   expect row_titles(tab).size == 7
@@ -89,8 +90,8 @@ test "whatever odd characters a story has, an edit changes just the words that i
   before = copied_html(tab)
 
   open_row(tab, "One")
-  tab.press_in("Text", "ctrl+end")
-  for key in ["shift+left", "ctrl+b", "ctrl+end", "!"] { tab.press(key) }
+  select_words(tab, ".")
+  for key in ["ctrl+b", "ctrl+end", "!"] { tab.press(key) }
 
   expect copied_html(tab) == before.replace("map</a>.", "map</a><b>.</b>!")
 }

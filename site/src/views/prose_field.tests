@@ -1,13 +1,9 @@
 import test_tabs { BrowserTab, css, open_tab }
-import ../helpers { copied_html, copied_plain, open_row, plain_text }
+import ../helpers {
+  copied_html, copied_plain, open_row, plain_text, select, select_words, start_blank,
+}
 
 with test_tabs
-
-fn select(tab: BrowserTab, from: Int, to: Int) {
-  tab.press_in("Text", "home")
-  for _ in 0..from { tab.press("right") }
-  for _ in from..to { tab.press("shift+right") }
-}
 
 fn type_keys(tab: BrowserTab, words: Str) {
   for key in words.chars {
@@ -75,7 +71,8 @@ test "Bold works on a selection that starts inside a link" {
 // In a blank newsletter, a story has "See" in bold and a link on "map".
 fn with_two_sentences() -> BrowserTab {
   tab = open_tab("/")
-  for control in ["File", "Start a blank newsletter", "Replace", "Add story"] { tab.click(control) }
+  start_blank(tab)
+  tab.click("Add story")
   tab.type("Text", "See the map. Bring gloves. ")
   select(tab, 0, 3)
   tab.press("ctrl+b")
@@ -144,8 +141,7 @@ test "words keep their link and bold as they're moved through each field that ca
     ("Unsubscribe block", "", "Why they get this"),
     ("The seed swap is back", "", "Text"),
   ] {
-    tab.press_in(field, "ctrl+end")
-    for _ in 0..7 { tab.press("shift+left") }
+    select_words(tab, "a map b", field: field)
     tab.press("ctrl+x")
     expect not links_shown(tab).has("map")
 
@@ -217,19 +213,20 @@ test "a link on partly bold words is still one link when its start is cut and pu
   expect links_shown(tab) == ["See the map"] and bold_shown(tab) == ["See the map"]
 }
 
-// In the example's story, with the caret just after its link.
-fn after_saving_seed() -> BrowserTab {
+const guide = "our guide to saving seed"
+
+// The example's first story is open, and its link is on `guide`.
+fn in_the_lead_story() -> BrowserTab {
   tab = open_tab("/")
   open_row(tab, "The seed swap is back")
-  tab.press_in("Text", "ctrl+end")
-  for _ in " for next time.".chars { tab.press("left") }
-
   tab
 }
 
 test "when a link's last word is changed, its number stays with the words that are still linked" {
   set_time_limit(120s)
-  tab = after_saving_seed()
+  tab = in_the_lead_story()
+  end = tab.value("Text").char_count() - " for next time.".size
+  select(tab, end, end)
   for key in each("backspace backspace backspace backspace", "ctrl+backspace").words() {
     tab.press(key)
   }
@@ -245,16 +242,10 @@ test "when a link's last word is changed, its number stays with the words that a
   expect copied_plain(tab) == plain
 }
 
-fn with_the_guide_selected() -> BrowserTab {
-  tab = after_saving_seed()
-  for _ in "our guide to saving seed".chars { tab.press("shift+left") }
-
-  tab
-}
-
 test "a slip that's corrected while typing over a link makes no difference" {
   set_time_limit(120s)
-  tab = with_the_guide_selected()
+  tab = in_the_lead_story()
+  select_words(tab, guide)
   for key in each("", "y backspace", "y y backspace backspace").words() { tab.press(key) }
   type_keys(tab, "the seed guide")
 
@@ -267,7 +258,8 @@ test "a slip that's corrected while typing over a link makes no difference" {
 
 test "if nothing takes the slip's place, no link is left, and later words get none" {
   set_time_limit(120s)
-  tab = with_the_guide_selected()
+  tab = in_the_lead_story()
+  select_words(tab, guide)
   for key in ["y", "backspace"] { tab.press(key) }
 
   (html, plain) = (copied_html(tab), copied_plain(tab))
@@ -300,7 +292,8 @@ test "a link that's being typed over ends at Page Up, even if Page Down brings t
 
 test "typing over a link goes on after tabbing out of the field and back" {
   set_time_limit(120s)
-  tab = with_the_guide_selected()
+  tab = in_the_lead_story()
+  select_words(tab, guide)
   type_keys(tab, "the")
   for key in ["tab", "shift+tab"] { tab.press(key) }
   type_keys(tab, " guide")
@@ -316,14 +309,10 @@ test "typing over a link goes on after a paste of ordinary words, but not after 
     ("Nothing", "Nothing much [1]", "Nothing much", "Saturday, March 13"),
     ("March", "March [1] much", "March", "Saturday, March 13|March"),
   )
-  tab = open_tab("/")
-  open_row(tab, "The seed swap is back")
-  tab.press_in("Text", "ctrl+end")
-  for _ in tab.value("Text").cut_last_text(copied).1?.char_list() else [] { tab.press("left") }
-  for _ in copied.chars { tab.press("shift+left") }
-  for key in ["ctrl+c", "ctrl+end"] { tab.press(key) }
-  for _ in " for next time.".chars { tab.press("left") }
-  for _ in "our guide to saving seed".chars { tab.press("shift+left") }
+  tab = in_the_lead_story()
+  select_words(tab, copied)
+  tab.press("ctrl+c")
+  select_words(tab, guide)
   tab.press("ctrl+v")
   type_keys(tab, " much")
 

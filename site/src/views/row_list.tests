@@ -1,5 +1,5 @@
 import test_tabs { css, open_tab }
-import ../helpers { open_issue, open_row, row_titles }
+import ../helpers { open_issue, open_row, row_titles, select }
 import ../rules/blocks { Block, Columns, Picture }
 import ../rules/fixtures { button, issue_of }
 
@@ -78,8 +78,7 @@ test "a picture that's decoration hides no note about its caption" {
   tab.click("Add picture")
   tab.type("Picture’s address", "a.example/line.png")
   tab.type("Caption", "Book here")
-  tab.press("home")
-  for _ in "Book".chars { tab.press("shift+right") }
+  select(tab, 0, "Book".size, field: "Caption")
   tab.press("ctrl+k")
   tab.type("Link on “Book”", "a,example/book")
   expect tab.texts(css(".reminder")) == [decoration, dead_link]

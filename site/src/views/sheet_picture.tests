@@ -1,5 +1,7 @@
 import test_tabs { BrowserTab, becomes_true, css, open_tab }
-import ../helpers { copied_html, copied_plain, end_of, open_issue, open_row, set_limit }
+import ../helpers {
+  copied_html, copied_plain, end_of, open_issue, open_row, select_words, set_limit,
+}
 import ../rules/blocks { Picture }
 import ../rules/fixtures { issue_of, row_of, seed_packets, seed_packets_in_plain }
 
@@ -23,7 +25,7 @@ test "a picture that's typed in is exported, and outlasts a reload" {
   tab.type("Description", "Seed packets on a table")
   tab.type("Link on the picture", "a.example/swap")
   tab.type("Caption", "Photo: the garden club")
-  for _ in 0..11 { tab.press("shift+left") }
+  select_words(tab, "garden club", field: "Caption")
   tab.click("Link")
   tab.type("Link on “garden club”", "club@a.example")
   expect tab.count(css(".reminder")) == 0

@@ -1,5 +1,7 @@
 import test_tabs { css, open_tab }
-import ../helpers { copied_html, copied_plain, end_of, open_issue, open_row, row_titles, set_limit }
+import ../helpers {
+  copied_html, copied_plain, end_of, open_issue, open_row, row_titles, set_limit, start_blank,
+}
 import ../rules/blocks { Quote }
 import ../rules/fixtures { button, issue_of, row_of }
 
@@ -90,7 +92,7 @@ test "an unsubscribe link with no usable address has a warning of its own" {
 test "on a phone, that warning shows on both sides, and its button turns to the row" {
   tab = open_tab("/")
   tab.resize(390, 800)
-  for control in ["File", "Start a blank newsletter", "Replace"] { tab.click(control) }
+  start_blank(tab)
   tab.click(css("[role=tab]", text: "Preview"))
   tab.click("Open its row")
   expect tab.is_visible(address_field) and tab.texts(css(".alarm strong")) == [no_address]
