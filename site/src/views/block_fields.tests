@@ -1,5 +1,5 @@
 import test_tabs { css, open_tab }
-import ../helpers { copied_html, copied_plain, open_row, plain_text, select_words, start_blank }
+import ../helpers { copied_html, copied_plain, open_row, plain_text, start_blank }
 
 with test_tabs
 
@@ -26,41 +26,6 @@ test "a button is linked in neither edition until its address is a real one" {
   expect tab.is_visible("Leads to https://a.org")
   expect tab.count(css(".sheet .anchor")) == 4
   expect plain_text(tab).contains("[2] https://a.org [3]")
-}
-
-test "selected words are linked, stay linked as the text changes, and are unlinked" {
-  tab = open_tab("/")
-  tab.click("Add story")
-  tab.type("Text", "🌱 see map")
-  select_words(tab, " map")
-  tab.click("Link")
-  expect tab.is_focused("Link on “map”")
-  tab.type("Link on “map”", "a.org")
-
-  tab.press_in("Text", "end")
-  for key in ["s", "left", "left", "left", "left", "m", "y", "space"] { tab.press(key) }
-
-  expect tab.attribute(css(".sheet .anchor", text: "map"), "title") == "https://a.org"
-  expect plain_text(tab).contains("🌱 see my maps [4]")
-
-  tab.click("Unlink “map”")
-  expect plain_text(tab).contains("🌱 see my maps You get")
-}
-
-test "Bold asks for a selection, and a second press takes it off" {
-  tab = open_tab("/")
-  tab.click("Add story")
-  tab.type("Text", "go now")
-  tab.click("Bold")
-  expect tab.is_visible("Select some words first.")
-
-  select_words(tab, "now")
-  tab.click("Bold")
-  expect tab.texts(css(".sheet b")) == ["Saturday, March 13", "now"]
-  tab.click("Bold")
-  expect tab.texts(css(".sheet b")) == ["Saturday, March 13"]
-  tab.press("ctrl+b")
-  expect tab.texts(css(".sheet b")) == ["Saturday, March 13", "now"]
 }
 
 test "each field fills its own part of its block" {

@@ -1,10 +1,5 @@
-import test_tabs { BrowserTab, css, open_tab }
-import ../helpers {
-  choose, copied_html, open_file, open_issue, open_row, row_titles, select_words, start_blank,
-}
-import ../rules/blocks { Story }
-import ../rules/fixtures { issue_of, row_of, with_links }
-import ../rules/stretch { Stretch }
+import test_tabs { css, open_tab }
+import ../helpers { choose, copied_html, open_file, open_issue, row_titles, start_blank }
 
 with test_tabs
 
@@ -60,40 +55,6 @@ test "a newsletter of a hundred rows is measured, cut at Gmail's limit and rescu
   tab.click("Move it above the cut")
   expect copied_html(tab).first_bytes(102_000).contains("Unsubscribe</a>")
   expect tab.count(css(".alarm")) == 0 and tab.count(css("#cut")) == 1
-}
-
-// Opens a draft of one story, in which "See" is bold and "map" is the only link.
-fn with_a_gap(gap: Str) -> BrowserTab {
-  var body = with_links("One{gap}See the map.", [("map", "a.example/map")])
-  from = "One{gap}".char_count()
-  body.toggle_bold(Stretch { from, to: from + "See".size })
-
-  tab = open_tab("/")
-  open_issue(tab, issue_of([row_of(:story(Story { body }))], way_out: ""))
-  tab
-}
-
-test "a story with a carriage return keeps its link when it's typed in" {
-  tab = with_a_gap("\r\n")
-  open_row(tab, "One")
-  tab.press_in("Text", "ctrl+end")
-  tab.press("!")
-  expect tab.texts(css(".sheet .anchor")) == ["map"]
-  expect tab.has_text(css(".sheet"), "See the map.!")
-}
-
-test "whatever odd characters a story has, an edit changes just the words that it's made on" {
-  set_time_limit(120s)
-  controls = Text.from_chars(List.filled_by(32, code => Char(u8(code))))
-  gap = each("\r", "\r\n\r\r\n\n\r", controls, "\u{7f}\u{85}\u{a0}\u{2028}\u{feff}\u{ffff}🌱")
-  tab = with_a_gap(gap)
-  before = copied_html(tab)
-
-  open_row(tab, "One")
-  select_words(tab, ".")
-  for key in ["ctrl+b", "ctrl+end", "!"] { tab.press(key) }
-
-  expect copied_html(tab) == before.replace("map</a>.", "map</a><b>.</b>!")
 }
 
 test "a draft whose next id is the largest number takes new rows, which outlast a reload" {

@@ -1,7 +1,9 @@
 import test_tabs { BrowserTab, css, open_tab }
 import ../helpers {
-  copied_html, copied_plain, open_row, plain_text, select, select_words, start_blank,
+  copied_html, copied_plain, open_issue, open_row, plain_text, select, select_words, start_blank,
 }
+import ../rules/blocks { Story }
+import ../rules/fixtures { issue_of, row_of, with_links }
 
 with test_tabs
 
@@ -10,6 +12,10 @@ fn type_keys(tab: BrowserTab, words: Str) {
     tab.press(if key == ' ' { "space" } else { "{key}" })
   }
 }
+
+fn links_shown(tab: BrowserTab) -> List<Text> { tab.texts(css(".sheet .open .anchor")) }
+
+fn bold_shown(tab: BrowserTab) -> List<Text> { tab.texts(css(".sheet .open b")) }
 
 // A new story says "a map b", and "map" is a bold link.
 fn with_a_link() -> BrowserTab {
@@ -21,6 +27,41 @@ fn with_a_link() -> BrowserTab {
   tab.press("ctrl+k")
   tab.type("Link on “map”", "a.org")
   tab
+}
+
+test "selected words are linked, stay linked as the text changes, and are unlinked" {
+  tab = open_tab("/")
+  tab.click("Add story")
+  tab.type("Text", "🌱 see map")
+  select_words(tab, " map")
+  tab.click("Link")
+  expect tab.is_focused("Link on “map”")
+  tab.type("Link on “map”", "a.org")
+
+  tab.press_in("Text", "end")
+  for key in ["s", "left", "left", "left", "left", "m", "y", "space"] { tab.press(key) }
+
+  expect tab.attribute(css(".sheet .anchor", text: "map"), "title") == "https://a.org"
+  expect plain_text(tab).contains("🌱 see my maps [4]")
+
+  tab.click("Unlink “map”")
+  expect plain_text(tab).contains("🌱 see my maps You get")
+}
+
+test "Bold asks for a selection, and a second press takes it off" {
+  tab = open_tab("/")
+  tab.click("Add story")
+  tab.type("Text", "go now")
+  tab.click("Bold")
+  expect tab.is_visible("Select some words first.")
+
+  select_words(tab, "now")
+  tab.click("Bold")
+  expect tab.texts(css(".sheet b")) == ["Saturday, March 13", "now"]
+  tab.click("Bold")
+  expect tab.texts(css(".sheet b")) == ["Saturday, March 13"]
+  tab.press("ctrl+b")
+  expect tab.texts(css(".sheet b")) == ["Saturday, March 13", "now"]
 }
 
 test "new words that are typed over a link's are all linked" {
@@ -46,8 +87,8 @@ test "words that replace a selection join a link wholly or not at all, typed or 
     is_within = 2 <= from < to <= 5
     (head, tail) = ("a map b"[2..from.clamp(2, 5)], "a map b"[to.clamp(2, 5)..5])
     linked = if is_within { "{head}{words}{tail}" } else { "{head}{tail}" }
-    expect tab.texts(css(".sheet .open .anchor")).join("|") == linked
-    expect tab.texts(css(".sheet .open b")).join("|") == linked
+    expect links_shown(tab).join("|") == linked
+    expect bold_shown(tab).join("|") == linked
     tab.press("ctrl+z")
   }
 }
@@ -58,7 +99,7 @@ test "a link that's being typed over ends at a new line, or when the caret is mo
   type_keys(tab, "plam")
   for key in "backspace n {each("enter", "left right")} x".words() { tab.press(key) }
 
-  expect tab.texts(css(".sheet .open .anchor")) == ["plan"]
+  expect links_shown(tab) == ["plan"]
 }
 
 test "Bold works on a selection that starts inside a link" {
@@ -111,10 +152,6 @@ test "part of a link is copied to another field with its address, but other text
   expect plain_text(tab)
     == "See the map [1]. Bring gloves. * ma [1] * mat Unsubscribe [1] https://a.example/map"
 }
-
-fn links_shown(tab: BrowserTab) -> List<Text> { tab.texts(css(".sheet .open .anchor")) }
-
-fn bold_shown(tab: BrowserTab) -> List<Text> { tab.texts(css(".sheet .open b")) }
 
 test "whatever is cut, pasting it back restores the message" {
   set_time_limit(120s)
@@ -318,4 +355,38 @@ test "typing over a link goes on after a paste of ordinary words, but not after 
 
   expect copied_plain(tab).contains("and read {ending} for next time.\n")
   expect links_shown(tab) == [linked] and bold_shown(tab).join("|") == bold
+}
+
+// Opens a draft of one story, in which "See" is bold and "map" is the only link.
+fn with_a_gap(gap: Str) -> BrowserTab {
+  var body = with_links("One{gap}See the map.", [("map", "a.example/map")])
+  from = "One{gap}".char_count()
+  body.toggle_bold(Stretch { from, to: from + "See".size })
+
+  tab = open_tab("/")
+  open_issue(tab, issue_of([row_of(:story(Story { body }))], way_out: ""))
+  tab
+}
+
+test "a story with a carriage return keeps its link when it's typed in" {
+  tab = with_a_gap("\r\n")
+  open_row(tab, "One")
+  tab.press_in("Text", "ctrl+end")
+  tab.press("!")
+  expect tab.texts(css(".sheet .anchor")) == ["map"]
+  expect tab.has_text(css(".sheet"), "See the map.!")
+}
+
+test "whatever odd characters a story has, an edit changes just the words that it's made on" {
+  set_time_limit(120s)
+  controls = Text.from_chars(List.filled_by(32, code => Char(u8(code))))
+  gap = each("\r", "\r\n\r\r\n\n\r", controls, "\u{7f}\u{85}\u{a0}\u{2028}\u{feff}\u{ffff}🌱")
+  tab = with_a_gap(gap)
+  before = copied_html(tab)
+
+  open_row(tab, "One")
+  select_words(tab, ".")
+  for key in ["ctrl+b", "ctrl+end", "!"] { tab.press(key) }
+
+  expect copied_html(tab) == before.replace("map</a>.", "map</a><b>.</b>!")
 }
