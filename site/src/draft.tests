@@ -75,7 +75,7 @@ test "undoing from inside a story brings back its link with its words" {
   expect copied_html(tab) == before
 }
 
-test "so does undoing from the story's title" {
+test "undoing from a story's title brings back its text's link with its words" {
   tab = open_tab("/")
   before = copied_html(tab)
   helpers.open_row(tab, "The seed swap is back")

@@ -32,7 +32,7 @@ test "a space that's pasted with an address isn't part of it" {
   expect read("{space}https://example.org") == "https://example.org"
 }
 
-test "anything else is refused" {
+test "a bare word, a path, a script or anything with a gap in it is refused as an address" {
   typed = each(
     "",
     "seeds",

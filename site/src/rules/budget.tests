@@ -32,7 +32,7 @@ test "the safe place is the lowest one that works" {
   expect safe_place_for_unsubscribe(issue) == safe_places(issue).last()
 }
 
-test "so it is in any newsletter, with a limit within a byte of the row's end" (recipe: Recipe) {
+test "in any newsletter, the safe place is the lowest that works, to the byte" (recipe: Recipe) {
   set_time_limit(120s)
   drawn = recipes.build(recipe).0
   position = Sim.below(drawn.rows.unsubscribe_position() + 1)

@@ -88,7 +88,7 @@ test "a number waits for the end of the word that its link ends in" {
   expect first_line("请看地图再来。谢谢", ["地图"]) == "请看地图再来 [1]。谢谢"
 }
 
-test "any other number stays with its link" {
+test "a number stays with a link that doesn't end inside a word" {
   expect first_line("map-making", ["map"]) == "map [1]-making"
   expect first_line("map-making", ["map-"]) == "map- [1]making"
   expect first_line("the plots’ map", ["plots"]) == "the plots [1]’ map"
@@ -198,7 +198,7 @@ test "addresses that are typed differently, but shown alike, are one" {
     == "A [1]\n\nB [2]\n\nC [1]\n\nD [2]\n\nUnsubscribe [3]\n\n{three_footnotes}"
 }
 
-test "any other difference makes two" {
+test "addresses that are shown with any difference get a footnote each" {
   text = plain_of(buttons_to([
     "https://a.example/swap",
     "http://a.example/swap",

@@ -114,7 +114,7 @@ fn with_whole_words(line: Str) -> Text {
 
 test "both exports say just what was typed" (recipe: Recipe) { check_exports(recipe) }
 
-test "so do those with touching links, a link over a line end, blanks and refused addresses" {
+test "both exports keep touching links, a link over a line end, and the words of refused links" {
   recipe = Recipe { ..recipes.awkward(), merges_wrappers: each(true, false) }
   expect recipes.build(recipe).1 == [
     "Unsubscribe",
@@ -126,7 +126,7 @@ test "so do those with touching links, a link over a line end, blanks and refuse
   check_exports(recipe)
 }
 
-test "so do those with pictures, whatever is missing from them" {
+test "both exports say just what was typed in a picture, whatever is missing from it" {
   recipe = Recipe { ..recipes.illustrated(), merges_wrappers: each(true, false) }
   expect recipes.build(recipe).1.count(line => line.contains("⟪")) == 4
   check_exports(recipe)

@@ -65,7 +65,7 @@ test "at every limit, the one mark is where the export's words really stop" {
   for limit in 1..=editions.html.byte_count() + 1 { check_mark(editions, limit) }
 }
 
-test "so it is in any newsletter" (recipe: Recipe) {
+test "in any newsletter, the one mark is where the export's words really stop" (recipe: Recipe) {
   set_time_limit(120s)
   editions = compose(recipes.build(recipe).0)
   for _ in 0..8 {

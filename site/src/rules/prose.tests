@@ -160,7 +160,7 @@ test "however a text is marked, cutting words and putting them back changes no p
   if from < to { check_put_back(prose, from, to) }
 }
 
-test "nor does it when the link was made on partly bold words" {
+test "cutting part of a link on partly bold words and putting it back changes no phrase" {
   prose = Prose { ..invitation(), bold: [Stretch { from: each(7, 8), to: each(9, 13) }] }
   check_put_back(prose, each(7, 9), each(10, 12))
 }

@@ -42,7 +42,7 @@ test "a link that's left on only a space gets a note" {
   for row in holding(text) { expect for_row(row) != [] }
 }
 
-test "so does any link or button that a reader couldn't see, wherever it is" {
+test "a link or a button that a reader couldn't see gets a note, wherever it is" {
   unseen = each("\u{200e}", "\u{ad}", "\u{202a} \u{202c}", "\u{fe0f}\u{a0}", "\u{7f}\n")
   var text = with_links("Our map", [("map", "a.org")])
   text.retype("Our {unseen}", Stretch { from: 4, to: 4 + unseen.char_count() })

@@ -94,7 +94,7 @@ test "whatever keys are pressed, just the words typed over or inside a link's ow
   check_keys(keys)
 }
 
-test "so it is for any five keys over all of a link, over a part of it, or past it" {
+test "any five keys over all of a link, over a part of it or past it link just the right words" {
   (from, to) = each((2, 6), (2, 3), (3, 4), (5, 6), (2, 7), (1, 4), (4, 4), (6, 6))
   choices: List<Key> = [:letter(false), :backspace, :delete, :enter]
   for run in 0..choices.size.pow(5) {
@@ -118,12 +118,12 @@ fn linked_after_composing(steps: [(Size, Size, Str)]) -> List<Text> {
   prose.links.map(link => copy prose.words_in(link.over))
 }
 
-test "a slip is corrected in the same way with an input method" {
+test "a slip that's corrected with an input method keeps the link that it's typed over" {
   expect linked_after_composing([(2, 5, "y"), (2, 3, ""), (2, 2, "p"), (2, 3, "pl")]) == ["pl"]
   expect linked_after_composing([(2, 5, "o "), (4, 4, "y"), (4, 5, ""), (4, 4, "p")]) == ["o p"]
 }
 
-test "one that backspaces through a link's own word still removes the link" {
+test "an input method that backspaces through a link's own word removes the link" {
   expect linked_after_composing([(2, 5, "ma"), (2, 4, "m"), (2, 3, ""), (2, 2, "p")]) == []
 }
 

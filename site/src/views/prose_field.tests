@@ -293,7 +293,7 @@ test "a slip that's corrected while typing over a link makes no difference" {
   expect (html.size, plain.size) == (6931, 1156)
 }
 
-test "if nothing takes the slip's place, no link is left, and later words get none" {
+test "a letter that's typed over a link and taken back leaves no link, and later words get none" {
   set_time_limit(120s)
   tab = in_the_lead_story()
   select_words(tab, guide)

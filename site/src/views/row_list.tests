@@ -93,7 +93,7 @@ test "a picture that's decoration hides no note about its caption" {
   expect tab.texts(css(".reminder")) == [decoration, false_footnote]
 }
 
-test "two dead buttons in the column after such a picture get one note" {
+test "two dead buttons in the column after a picture that's decoration get one note" {
   book = button("Book", "a,example/book")
   line = Block.picture(Picture { address: "a.example/line.png" })
   tab = open_tab("/")

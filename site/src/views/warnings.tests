@@ -58,7 +58,7 @@ test "the warning also shows when only the plain edition loses the link" {
   expect tab.has_text(css(".alarm"), "The HTML keeps it, but the plain text is cut short")
 }
 
-test "so it does when the footnote that's lost is one that an earlier row shares" {
+test "the warning shows when the footnote that's lost is one that an earlier row shares" {
   long_quote = row_of(:quote(Quote { words: "dig ".repeat(1000) }))
   tab = open_tab("/")
   open_issue(tab, issue_of([row_of(button("Leave", "*|UNSUB|*"))], below: [long_quote]))
@@ -89,7 +89,7 @@ test "an unsubscribe link with no usable address has a warning of its own" {
   expect tab.texts(css(".alarm strong")) == [past_limit]
 }
 
-test "on a phone, that warning shows on both sides, and its button turns to the row" {
+test "on a phone, the address warning shows on both sides, and its button turns to the row" {
   tab = open_tab("/")
   tab.resize(390, 800)
   start_blank(tab)
