@@ -1,5 +1,7 @@
 import test_tabs { css, open_tab }
-import ../helpers { copied_html, copied_plain, open_row, plain_text, start_blank }
+import ../helpers { copied_html, copied_plain, open_issue, open_row, plain_text, start_blank }
+import ../rules/fixtures { button, issue_of, row_of }
+import ../rules/prose { Prose }
 
 with test_tabs
 
@@ -69,4 +71,26 @@ test "a new picture is ready for its address, and says what that needs" {
   tab.type("Picture’s address", "a.org/logo.png")
   expect tab.is_visible("Loads from https://a.org/logo.png")
   expect tab.count(css(".address-hint.danger")) == 0
+}
+
+test "opening a half-filled row puts the caret in its empty main field, but not in a story's" {
+  set_time_limit(120s)
+  cases: List<(Block, Text?)> = [
+    (:heading(Heading { label: "May" }), "Title"),
+    (:story(Story {}), "Title"),
+    (:story(Story { body: Prose("Beans") }), none),
+    (button("", "a.org"), "Words on the button"),
+    (:picture(Picture { description: "Map" }), "Picture’s address"),
+  ]
+
+  (block, field) = cases[each(0..cases.size)]
+  tab = open_tab("/")
+  open_issue(tab, issue_of([row_of(block)]))
+  tab.click(css(".cards > li:first-child .summary"))
+  expect tab.is_visible("Delete row")
+  if field is some(label) {
+    expect tab.is_focused(label)
+  } else {
+    expect tab.count(css(":is(input, textarea):focus")) == 0
+  }
 }

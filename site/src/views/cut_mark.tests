@@ -33,3 +33,23 @@ test "the plain edition is cut by its own bytes" {
   set_limit(tab, 20)
   expect tab.texts(css(".typescript .lost"))[0].starts_with("· MARCH")
 }
+
+test "a limit inside the start of the frame is marked before the first row's words" {
+  tab = open_tab("/")
+  set_limit(tab, 100)
+  expect tab.count(css("#cut")) == 1 and tab.count(css(".sheet .kept")) == 0
+  expect tab.texts(css("#cut + .lost")) == ["ALDER LANE GARDENS · MARCH"]
+  expect tab.texts(css(".fate")) == List.filled(7, "Past the limit")
+}
+
+test "a limit inside the end of the frame is marked after the last row's words, and loses none" {
+  tab = open_tab("/")
+  set_limit(tab, 6940)
+  expect tab.texts(css(".margin")) == ["1 over"] and tab.count(css("#cut")) == 1
+  expect tab.texts(css(".sheet :is(.kept, #cut)")).reversed()[..2]
+    == ["Cut at 6,940 bytes", "Unsubscribe"]
+  expect tab.count(css(".lost, .lost-row, .fate, .alarm")) == 0
+
+  set_limit(tab, 6941)
+  expect tab.count(css("#cut")) == 0
+}

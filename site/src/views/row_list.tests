@@ -1,7 +1,7 @@
 import test_tabs { css, open_tab }
-import ../helpers { open_issue, open_row, row_titles, select }
-import ../rules/blocks { Block, Columns, Picture }
-import ../rules/fixtures { button, issue_of }
+import ../helpers { choose, copied_plain, open_issue, open_row, row_titles, select }
+import ../rules/blocks { Block, Columns, Heading, Picture, Story }
+import ../rules/fixtures { button, issue_of, row_of }
 
 with test_tabs
 
@@ -69,6 +69,8 @@ test "a row's background and alignment reach the export" {
 }
 
 const decoration = "A picture has no description, so it’s only decoration, and has no link."
+const empty_row = "There’s nothing in this row yet."
+const no_picture = "A picture has no address that works, so it’s left out."
 const dead_link = "A link or a button has no address that works."
 const false_footnote = "A number in square brackets will look like a footnote in the plain text."
 
@@ -99,6 +101,40 @@ test "two dead buttons in the column after a picture that's decoration get one n
   tab = open_tab("/")
   open_issue(tab, issue_of([Row { body: :columns(Columns(:halves, [[line], [book, book]])) }]))
   expect tab.texts(css(".reminder")) == [decoration, dead_link]
+}
+
+test "an empty picture has just the notes about its row and a dead link, until it's described" {
+  (link, description, expected, first_line) = each(
+    ("a,example/book", "", [empty_row, dead_link][..], "Unsubscribe [1]"),
+    ("a.example/book", "", [empty_row][..], "Unsubscribe [1]"),
+    ("a,example/book", "Map", [no_picture, dead_link][..], "Map"),
+  )
+  tab = open_tab("/")
+  open_issue(tab, issue_of([row_of(:picture(Picture { link, description }))]))
+  expect tab.texts(css(".reminder")).join("|") == expected.join("|")
+  expect copied_plain(tab).lines()[0] == first_line
+}
+
+test "a download counts the rows that have notes, and not the notes" {
+  tab = open_tab("/")
+  open_issue(tab, issue_of([button("Book [2]", "a,example/book"), :story(Story {})].map(row_of)))
+  expect tab.texts(css(".cards > li:nth-child(1) .reminder")) == [dead_link, false_footnote]
+  expect tab.texts(css(".cards > li:nth-child(2) .reminder")) == [empty_row]
+
+  choose(tab, "Download the plain text")
+  expect tab.is_visible("Before you send it, see the notes on 2 rows.")
+  expect tab.downloads()[0].text() == "Book [2]\n\nUnsubscribe [1]\n\n[1] *|UNSUB|*\n"
+}
+
+test "a title is shortened in the list after 60 letters, and so is its underline" {
+  (count, ending, size) = each((60, "", 214), (61, "…", 216))
+  title = "é".repeat(count)
+  tab = open_tab("/")
+  open_issue(tab, issue_of([row_of(:heading(Heading { title }))]))
+  expect row_titles(tab)[0] == "é".repeat(60) + ending
+
+  plain = copied_plain(tab)
+  expect plain.starts_with("{title}\n{"=".repeat(60)}\n\n") and plain.size == size
 }
 
 test "a row that was just added and typed in is moved by the keys" {
