@@ -30,7 +30,7 @@ async function faultsIn(scope) {
     }
   }
 
-  const faults = [], wanted = "button, input, textarea, .alarm p, .reminder";
+  const faults = [], wanted = "button, input, textarea, .alarm p, .note";
   for (const element of document.querySelectorAll(`${scope} :is(${wanted})`)) {
     if (!element.checkVisibility() || element.disabled || element.type === "file") continue;
     bringUp(element);

@@ -3,7 +3,7 @@ import browser
 import widgets/toasts
 import ./draft
 import ./rules/edition { Edition }
-import ./rules/reminders
+import ./rules/notes
 
 pub table Format | label: Str   | file_name: Str {
   html           | "HTML"       | "newsletter.html"
@@ -19,7 +19,7 @@ pub action copy_out(format: Format) {
       "Copied the {format.label}, {exported.byte_count().with_noun("byte", "bytes")}.",
       kind: :success,
     )
-    remind()
+    point_out_notes()
   } else {
     toasts.show("This browser wouldn’t copy it. Download it from the File menu.", kind: :error)
   }
@@ -27,11 +27,11 @@ pub action copy_out(format: Format) {
 
 pub fn download(format: Format) {
   Files.download(File([edition_in(format).text], format.file_name))
-  remind()
+  point_out_notes()
 }
 
-fn remind() {
-  count = draft.current.rows.all.count(row => not reminders.for_row(row).is_empty())
+fn point_out_notes() {
+  count = draft.current.rows.all.count(row => not notes.for_row(row).is_empty())
   if count > 0 {
     toasts.show(
       "Before you send it, see the notes on {count.with_noun("row", "rows")}.",

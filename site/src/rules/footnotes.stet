@@ -11,60 +11,61 @@ type Footnotes = Map<Address, List<Int>>
 pub fn print(sections: [Section]) -> List<Piece> {
   claim is_printout(result, sections)
 
-  notes = gather(sections)
+  footnotes = gather(sections)
   var bodies = List<Piece>()
   for count, section in sections {
     invariant bodies.size == count
-    invariant every index, piece in bodies { is_body(piece, sections[index], notes.keys()) }
+    invariant every index, piece in bodies { is_body(piece, sections[index], footnotes.keys()) }
 
     proof links_are_listed(sections, count)
-    bodies.push(Piece { rows: [section.row], text: print_section(section, notes) })
+    bodies.push(Piece { rows: [section.row], text: print_section(section, footnotes) })
   }
 
-  bodies + List.filled_by(notes.size, index => Piece {
-    rows: notes.value_at(index),
-    text: "[{index + 1}] {notes.key_at(index).text}\n",
+  bodies + List.filled_by(footnotes.size, index => Piece {
+    rows: footnotes.value_at(index),
+    text: "[{index + 1}] {footnotes.key_at(index).text}\n",
   })
 }
 
 fn gather(sections: [Section]) -> Footnotes {
   claim are_footnotes_of(result, links_in(sections))
 
-  var notes = Footnotes()
+  var footnotes = Footnotes()
   for count, section in sections {
-    invariant are_footnotes_of(notes, links_in(sections[..count]))
+    invariant are_footnotes_of(footnotes, links_in(sections[..count]))
 
     for index, part in section.parts {
       invariant are_footnotes_of(
-        notes,
+        footnotes,
         links_in(sections[..count]) + links_among(section.parts[..index], section.row),
       )
 
       if part is :wording(wording) and wording.link is some(address) {
-        notes.get_or_insert(address, []).push(section.row)
+        footnotes.get_or_insert(address, []).push(section.row)
       }
     }
   }
 
-  notes
+  footnotes
 }
 
-fn print_section(section: Section, notes: Footnotes) -> Text {
-  proved require every address in addresses_in(section.parts) { notes.has(address) }
-  claim is_numbered(result, section.parts, notes.keys())
+fn print_section(section: Section, footnotes: Footnotes) -> Text {
+  proved require every address in addresses_in(section.parts) { footnotes.has(address) }
+  claim is_numbered(result, section.parts, footnotes.keys())
 
   var text = List<Char>(), ends = List<Int>(), numbers = List<Int>()
   for index, part in section.parts {
     invariant text == unnumbered(section.parts[..index])
     invariant ends == link_ends(section.parts[..index])
-    invariant numbers == addresses_in(section.parts[..index]).map(it => number_of(it, notes.keys()))
+    invariant numbers
+      == addresses_in(section.parts[..index]).map(it => number_of(it, footnotes.keys()))
 
     match part {
       :ornament(ornament) => text += ornament.char_list()
       :wording(wording) => {
         characters = wording.words.char_list()
         if wording.link is some(address) {
-          position = notes.position(address) else panic("every address has been gathered")
+          position = footnotes.position(address) else panic("every address has been gathered")
           numbers.push(position + 1)
           ends.push(text.size + end_before_spaces(characters))
         }
@@ -148,9 +149,9 @@ spec fn rows_linking_to(address: Address, links: [Link]) -> List<Int> {
   links.filter(link => link.address == address).map(link => link.row)
 }
 
-spec fn are_footnotes_of(notes: Footnotes, links: [Link]) -> Bool {
-  notes.keys() == listed_for(links) and every address: Address {
-    (notes.get(address) else []) == rows_linking_to(address, links)
+spec fn are_footnotes_of(footnotes: Footnotes, links: [Link]) -> Bool {
+  footnotes.keys() == listed_for(links) and every address: Address {
+    (footnotes.get(address) else []) == rows_linking_to(address, links)
   }
 }
 

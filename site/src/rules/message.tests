@@ -44,10 +44,10 @@ fn read_html(markup: Str) -> List<Text> {
 // checks that the numbers count up from 1, that each is used, and first used in its turn, and that
 // no address is listed twice.
 fn read_plain(text: Str) -> List<Text> {
-  (body, notes) = text.cut_last_text("\n\n")
+  (body, footnotes) = text.cut_last_text("\n\n")
   var shown = "", rest = "{body}", listed = Set<Text>()
-  for index, note in (notes else "").lines() {
-    address = note.strip_prefix("[{index + 1}] ") else panic("a footnote is out of order")
+  for index, line in (footnotes else "").lines() {
+    address = line.strip_prefix("[{index + 1}] ") else panic("a footnote is out of order")
     expect listed.add(address)
 
     number = " [{index + 1}]"

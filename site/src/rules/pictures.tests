@@ -4,7 +4,7 @@ import ./blocks { Block, Columns, Picture, Split, Width }
 import ./fixtures { issue_of, row_of, seed_packets, seed_packets_in_plain }
 import ./message { Message, compose }
 import ./newsletter { Newsletter }
-import ./reminders
+import ./notes
 import ./rows { Body, Row, Tone }
 
 fn message_with(picture: Picture) -> Message { compose(issue_of([row_of(:picture(picture))])) }
@@ -29,7 +29,7 @@ test "a picture is in its link, above its caption, and is described in the plain
       + `<a href="mailto:club@a.example" style="color:#2f6142;text-decoration:underline">`
       + `garden club</a></p></td></tr>`
   expect message.plain.text == seed_packets_in_plain
-  expect reminders.for_row(row_of(:picture(seed_packets()))) == []
+  expect notes.for_row(row_of(:picture(seed_packets()))) == []
 }
 
 test "with no usable address, the description is a linked paragraph" {
@@ -46,7 +46,7 @@ test "with no usable address, the description is a linked paragraph" {
   )
   picture = Picture { ..seed_packets(), address }
   message = message_with(picture)
-  expect reminders.for_row(row_of(:picture(picture))) == [:no_picture]
+  expect notes.for_row(row_of(:picture(picture))) == [:no_picture]
   expect not message.html.text.contains("<img")
   expect message.html.text.contains(
     `<p style="margin:0;font:16px/24px Arial,sans-serif;color:#2a2a28">`
@@ -64,7 +64,7 @@ test "an ampersand in the address is escaped" {
 test "with no description, a picture is decoration, and loses its link" {
   picture = Picture { ..seed_packets(), description: "   " }
   message = message_with(picture)
-  expect reminders.for_row(row_of(:picture(picture))) == [:undescribed]
+  expect notes.for_row(row_of(:picture(picture))) == [:undescribed]
   expect values(message, "img", "alt") == [""]
   expect values(message, "a", "href") == ["mailto:club@a.example", "*|UNSUB|*"]
   expect message.plain.text

@@ -56,7 +56,7 @@ test "each mailing service's unsubscribe tag is exported as it was typed" {
     tab.type("Address, or a merge tag such as *|UNSUB|*", tag)
     expect copied_html(tab).contains("href=\"{tag}\"")
     expect copied_plain(tab) == "Unsubscribe [1]\n\n[1] {tag}\n"
-    expect tab.count(css(".reminder, .alarm")) == 0
+    expect tab.count(css(".note, .alarm")) == 0
   }
 }
 

@@ -300,7 +300,7 @@ test "a letter that's typed over a link and taken back leaves no link, and later
   for key in ["y", "backspace"] { tab.press(key) }
 
   (html, plain) = (copied_html(tab), copied_plain(tab))
-  expect plain.contains("and read  for next time.\n") and tab.count(css(".reminder")) == 0
+  expect plain.contains("and read  for next time.\n") and tab.count(css(".note")) == 0
   expect not (html + plain).contains("alderlane.example/seeds")
 
   tab.focus("Text")

@@ -55,5 +55,5 @@
 .weight { grid-area: 1 / 3; color: var(--muted-foreground) }
 .fate { grid-area: 2 / 3; font-weight: 600 }
 
-.reminder { display: flex; gap: 6px; margin: 0 12px 8px 0; font-size: 12px }
-.reminder :global(svg) { flex: none; margin-top: 2px }
+.note { display: flex; gap: 6px; margin: 0 12px 8px 0; font-size: 12px }
+.note :global(svg) { flex: none; margin-top: 2px }

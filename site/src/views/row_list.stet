@@ -3,7 +3,7 @@ import icons { Icon }
 import extra/sortable { Sortable }
 import ../draft
 import ../rules/kinds { Kind }
-import ../rules/reminders
+import ../rules/notes
 import ../rules/rows { Row }
 import ./kind_icons { KindIcon, RowIcon }
 import ./row_editor { RowEditor }
@@ -51,7 +51,7 @@ pub view RowList() {
 view RowCard(row: Row) {
   live is_open = draft.open_row == row.id
   live title = kinds.title_of(row)
-  live notes = reminders.for_row(row)
+  live row_notes = notes.for_row(row)
 
   <div class="row-card" id="card-{row.id}">
     <button
@@ -68,8 +68,8 @@ view RowCard(row: Row) {
       }
     </button>
     if @is_open { <RowEditor row={row}/> }
-    for note in @notes key note {
-      <p class="reminder warning"><Icon name={icons.circle_alert}/>{note.text}</p>
+    for note in @row_notes key note {
+      <p class="note warning"><Icon name={icons.circle_alert}/>{note.text}</p>
     }
   </div>
 }

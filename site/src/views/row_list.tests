@@ -45,17 +45,17 @@ test "a row is moved by the keys, unless the move is canceled" {
 test "a half-filled row has a note until it's finished, and copying points that out" {
   tab = open_tab("/")
   tab.click("Add button")
-  expect tab.texts(css(".reminder")) == ["There’s nothing in this row yet."]
+  expect tab.texts(css(".note")) == ["There’s nothing in this row yet."]
   tab.type("Words on the button", "Join")
-  expect tab.texts(css(".reminder")) == ["A link or a button has no address that works."]
+  expect tab.texts(css(".note")) == ["A link or a button has no address that works."]
   tab.click("Copy HTML")
   expect tab.is_visible("Before you send it, see the notes on 1 row.")
   tab.type("Address", "a.org")
-  expect tab.texts(css(".reminder")) == []
+  expect tab.texts(css(".note")) == []
 
   open_row(tab, "Unsubscribe block")
   tab.type("Address, or a merge tag such as *|UNSUB|*", "")
-  expect tab.texts(css(".reminder")) == ["The unsubscribe link needs an address."]
+  expect tab.texts(css(".note")) == ["The unsubscribe link needs an address."]
 }
 
 test "a row's background and alignment reach the export" {
@@ -83,16 +83,16 @@ test "a picture that's decoration hides no note about its caption" {
   select(tab, 0, "Book".size, field: "Caption")
   tab.press("ctrl+k")
   tab.type("Link on “Book”", "a,example/book")
-  expect tab.texts(css(".reminder")) == [decoration, dead_link]
+  expect tab.texts(css(".note")) == [decoration, dead_link]
 
   tab.press_in("Caption", "end")
   tab.paste("Caption", " [1]")
-  expect tab.texts(css(".reminder")) == [decoration, dead_link, false_footnote]
+  expect tab.texts(css(".note")) == [decoration, dead_link, false_footnote]
   tab.click("Copy HTML")
   expect tab.is_visible("Before you send it, see the notes on 1 row.")
 
   tab.type("Link on “Book”", "a.example/book")
-  expect tab.texts(css(".reminder")) == [decoration, false_footnote]
+  expect tab.texts(css(".note")) == [decoration, false_footnote]
 }
 
 test "two dead buttons in the column after a picture that's decoration get one note" {
@@ -100,7 +100,7 @@ test "two dead buttons in the column after a picture that's decoration get one n
   line = Block.picture(Picture { address: "a.example/line.png" })
   tab = open_tab("/")
   open_issue(tab, issue_of([Row { body: :columns(Columns(:halves, [[line], [book, book]])) }]))
-  expect tab.texts(css(".reminder")) == [decoration, dead_link]
+  expect tab.texts(css(".note")) == [decoration, dead_link]
 }
 
 test "an empty picture has just the notes about its row and a dead link, until it's described" {
@@ -111,15 +111,15 @@ test "an empty picture has just the notes about its row and a dead link, until i
   )
   tab = open_tab("/")
   open_issue(tab, issue_of([row_of(:picture(Picture { link, description }))]))
-  expect tab.texts(css(".reminder")).join("|") == expected.join("|")
+  expect tab.texts(css(".note")).join("|") == expected.join("|")
   expect copied_plain(tab).lines()[0] == first_line
 }
 
 test "a download counts the rows that have notes, and not the notes" {
   tab = open_tab("/")
   open_issue(tab, issue_of([button("Book [2]", "a,example/book"), :story(Story {})].map(row_of)))
-  expect tab.texts(css(".cards > li:nth-child(1) .reminder")) == [dead_link, false_footnote]
-  expect tab.texts(css(".cards > li:nth-child(2) .reminder")) == [empty_row]
+  expect tab.texts(css(".cards > li:nth-child(1) .note")) == [dead_link, false_footnote]
+  expect tab.texts(css(".cards > li:nth-child(2) .note")) == [empty_row]
 
   choose(tab, "Download the plain text")
   expect tab.is_visible("Before you send it, see the notes on 2 rows.")

@@ -28,7 +28,7 @@ test "a picture that's typed in is exported, and outlasts a reload" {
   select_words(tab, "garden club", field: "Caption")
   tab.click("Link")
   tab.type("Link on “garden club”", "club@a.example")
-  expect tab.count(css(".reminder")) == 0
+  expect tab.count(css(".note")) == 0
   expect copied_html(tab) == expected and copied_plain(tab) == seed_packets_in_plain
 
   tab.reload()

@@ -3,7 +3,7 @@ import icons { Icon }
 import widgets/toasts
 import ../draft
 import ../rules/budget
-import ../rules/reminders
+import ../rules/notes
 
 pub view UnsubscribeWarnings() {
   <AddressWarning/>
@@ -11,7 +11,7 @@ pub view UnsubscribeWarnings() {
 }
 
 view AddressWarning() {
-  if reminders.lacks_way_out(draft.current.rows) {
+  if notes.lacks_way_out(draft.current.rows) {
     <div class="alarm" role="alert">
       <Icon name={icons.triangle_alert}/>
       <p>

@@ -61,7 +61,7 @@ test "an unsubscribe link that's left blank needs no note, since it's given word
 }
 
 test "a picture gets a note for what's missing, but not for an empty link or caption" {
-  cases: List<(Picture, List<Reminder>)> = [
+  cases: List<(Picture, List<Note>)> = [
     (logo, []),
     (Picture { ..logo, link: "  " }, []),
     (Picture { ..logo, link: "*|ARCHIVE|*" }, []),
@@ -117,14 +117,14 @@ fn block_of(faulty: Faulty) -> Block {
 }
 
 // The divider keeps the row from being empty.
-fn notes_on(blocks: [Block]) -> List<Reminder> {
+fn notes_on(blocks: [Block]) -> List<Note> {
   for_row(Row { body: :columns(Columns(:halves, [blocks, [:divider]])) })
 }
 
 test "a row has each note that any of its blocks would have alone, once" (all: List<Faulty>) {
   blocks = all.map(block_of)
   alone = blocks.flat_map(block => notes_on([block]))
-  expect notes_on(blocks) == Reminder.all.filter(note => alone.has(note))
+  expect notes_on(blocks) == Note.all.filter(note => alone.has(note))
 }
 
 test "a text's notes show whatever is wrong with the picture or the unsubscribe link beside it" (

@@ -8,15 +8,15 @@ import ./rows { Row, Rows }
 import ./source { Source }
 import ./typed
 
-pub table Reminder | text: Str {
-  no_way_out       | "The unsubscribe link needs an address."
-  empty            | "There’s nothing in this row yet."
-  wordless_button  | "A button has no words, so it’s left out."
-  no_picture       | "A picture has no address that works, so it’s left out."
-  undescribed      | "A picture has no description, so it’s only decoration, and has no link."
-  unlinked         | "A link or a button has no address that works."
-  wordless_link    | "A link has no words to click on."
-  false_footnote   | "A number in square brackets will look like a footnote in the plain text."
+pub table Note    | text: Str {
+  no_way_out      | "The unsubscribe link needs an address."
+  empty           | "There’s nothing in this row yet."
+  wordless_button | "A button has no words, so it’s left out."
+  no_picture      | "A picture has no address that works, so it’s left out."
+  undescribed     | "A picture has no description, so it’s only decoration, and has no link."
+  unlinked        | "A link or a button has no address that works."
+  wordless_link   | "A link has no words to click on."
+  false_footnote  | "A number in square brackets will look like a footnote in the plain text."
 }
 
 // Whether the unsubscribe link has no usable address, which calls for more than a note.
@@ -36,12 +36,12 @@ pub fn lacks_way_out(rows: Rows) -> Bool {
 }
 
 // Each kind of note comes once, in the order of the table.
-pub fn for_row(row: Row) -> List<Reminder> {
+pub fn for_row(row: Row) -> List<Note> {
   // No note hides the one about a dead link, and it's never there without one.
   claim result.has(:unlinked) == has_dead_link(row)
   claim result.all_distinct(note => note.name)
 
-  var found: List<Reminder> = match row.body {
+  var found: List<Note> = match row.body {
     :single(block) => for_block(block)
     :columns(columns) => columns.stacks.flat_map(stack => for_stack(stack))
     :unsubscribe(block) => for_prose(block.reason)
@@ -61,16 +61,16 @@ pub fn for_row(row: Row) -> List<Reminder> {
   }
 
   if lines.any(item => has_bracketed_number(item.words())) { found.push(:false_footnote) }
-  Reminder.all.filter(note => found.has(note))
+  Note.all.filter(note => found.has(note))
 }
 
-fn for_stack(stack: [Entry]) -> List<Reminder> {
+fn for_stack(stack: [Entry]) -> List<Note> {
   claim result.has(:unlinked) == any entry in stack { is_dead_in_block(entry.block) }
 
   stack.flat_map(entry => for_block(entry.block))
 }
 
-fn for_block(block: Block) -> List<Reminder> {
+fn for_block(block: Block) -> List<Note> {
   claim result.has(:unlinked) == is_dead_in_block(block)
 
   match block {
@@ -83,18 +83,18 @@ fn for_block(block: Block) -> List<Reminder> {
   }
 }
 
-fn for_picture(picture: Picture) -> List<Reminder> {
+fn for_picture(picture: Picture) -> List<Note> {
   is_dead = not picture.link.is_blank() and Address.read(picture.link) is none
-  about_link: List<Reminder> = if is_dead { [:unlinked] } else { [] }
-  if Source.read(picture.address) is none { return [Reminder.no_picture] + about_link }
+  about_link: List<Note> = if is_dead { [:unlinked] } else { [] }
+  if Source.read(picture.address) is none { return [Note.no_picture] + about_link }
   if items.description_items(picture).is_empty() { [:undescribed] } else { about_link }
 }
 
-fn for_prose(text: Prose) -> List<Reminder> {
+fn for_prose(text: Prose) -> List<Note> {
   text.links.filter_map(link => for_link(link.address, text.words_in(link.over)))
 }
 
-fn for_link(address: Str, words: Str) -> Reminder? {
+fn for_link(address: Str, words: Str) -> Note? {
   if Address.read(address) is none { return :unlinked }
   if is_unseen(words) { :wordless_link } else { none }
 }
