@@ -1,12 +1,13 @@
 // Things in a row that the writer would want to fix before sending.
 import unicode
 import ./address { Address }
-import ./blocks { Block, Entry, Picture }
-import ./items
+import ./blocks { Block, Entry, Picture, Unsubscribe }
+import ./items { Item }
 import ./prose { Prose }
-import ./rows { Row, Rows }
+import ./rows { Row }
 import ./source { Source }
 import ./typed
+import ./unsubscribing
 
 pub table Note    | text: Str {
   no_way_out      | "The unsubscribe link needs an address."
@@ -19,21 +20,8 @@ pub table Note    | text: Str {
   false_footnote  | "A number in square brackets will look like a footnote in the plain text."
 }
 
-// Whether the unsubscribe link has no usable address, which calls for more than a note.
-pub fn lacks_way_out(rows: Rows) -> Bool {
-  claim result == any row in rows.all {
-    row.body is :unsubscribe(block) and Address.read(block.address) is none
-  }
-
-  // If there's no warning, a reader has something to click on in that row.
-  claim result
-    or any letter in typed.in_row(rows.all[rows.unsubscribe_position()]) { letter.link is not none }
-
-  row = rows.all[rows.unsubscribe_position()]
-  :unsubscribe(way_out) = row.body else panic("that's the unsubscribe row")
-  proof typed.unsubscribe_is_linked(way_out)
-  Address.read(way_out.address) is none
-}
+// An empty row needn't list all that it lacks, but no note may hide the one about a dead link.
+fn Note.suits_empty_row(self) -> Bool { self is :empty | :unlinked }
 
 // Each kind of note comes once, in the order of the table.
 pub fn for_row(row: Row) -> List<Note> {
@@ -41,27 +29,37 @@ pub fn for_row(row: Row) -> List<Note> {
   claim result.has(:unlinked) == has_dead_link(row)
   claim result.all_distinct(note => note.name)
 
-  var found: List<Note> = match row.body {
-    :single(block) => for_block(block)
-    :columns(columns) => columns.stacks.flat_map(stack => for_stack(stack))
-    :unsubscribe(block) => for_prose(block.reason)
-  }
+  found = for_fields(row) + for_items(items.columns_of(row).flat_map(column => column.items()))
+  is_empty = found.has(:empty)
+  Note.all.filter(note => found.has(note) and (note.suits_empty_row() or not is_empty))
+}
 
-  lines = items.columns_of(row).flat_map(column => column.items())
-  if lines.is_empty() {
-    return if found.has(:unlinked) { [:empty, :unlinked] } else { [:empty] }
-  }
+// What readers would get, and find wrong.
+fn for_items(lines: [Item]) -> List<Note> {
+  claim not result.has(:unlinked)
 
-  if row.body is :unsubscribe(block) and Address.read(block.address) is none {
-    found.push(:no_way_out)
-  }
+  var found = List<Note>()
+  if lines.is_empty() { found.push(:empty) }
 
+  // `for_link` only sees whole links in a text. This also finds a button, a picture's link, the
+  // unsubscribe link, or one line of a longer link, whose words can't be seen.
   if lines.any(item => item.phrases.any(it => it.link is not none and is_unseen(it.words))) {
     found.push(:wordless_link)
   }
 
   if lines.any(item => has_bracketed_number(item.words())) { found.push(:false_footnote) }
-  Note.all.filter(note => found.has(note))
+  found
+}
+
+// The items have no trace of what's left out, so that has to be found in the fields.
+fn for_fields(row: Row) -> List<Note> {
+  claim result.has(:unlinked) == has_dead_link(row)
+
+  match row.body {
+    :single(block) => for_block(block)
+    :columns(columns) => columns.stacks.flat_map(stack => for_stack(stack))
+    :unsubscribe(block) => for_way_out(block) + for_prose(block.reason)
+  }
 }
 
 fn for_stack(stack: [Entry]) -> List<Note> {
@@ -90,12 +88,18 @@ fn for_picture(picture: Picture) -> List<Note> {
   if items.description_items(picture).is_empty() { [:undescribed] } else { about_link }
 }
 
+fn for_way_out(block: Unsubscribe) -> List<Note> {
+  if unsubscribing.is_dead(block) { [:no_way_out] } else { [] }
+}
+
 fn for_prose(text: Prose) -> List<Note> {
   text.links.filter_map(link => for_link(link.address, text.words_in(link.over)))
 }
 
 fn for_link(address: Str, words: Str) -> Note? {
   if Address.read(address) is none { return :unlinked }
+
+  // A link on nothing but spaces isn't exported, so `for_items` wouldn't find it.
   if is_unseen(words) { :wordless_link } else { none }
 }
 

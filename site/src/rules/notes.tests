@@ -55,6 +55,13 @@ test "a link or a button that a reader couldn't see gets a note, wherever it is"
   for row in labeled + holding(text) { expect for_row(row) != [] }
 }
 
+test "a link gets one note for having no words, whether it's on spaces or one line can't be seen" {
+  words = each(" ", "\u{200e}", "map\n\u{200e}")
+  for row in holding(with_links("Our:{words}", [(words, "a.org")])) {
+    expect for_row(row) == [:wordless_link]
+  }
+}
+
 test "an unsubscribe link that's left blank needs no note, since it's given words" {
   way_out = Unsubscribe { label: each("", " ", "\u{1}", "\u{200b}"), address: "a.org" }
   expect for_row(Row { body: :unsubscribe(way_out) }) == []

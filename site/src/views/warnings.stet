@@ -3,7 +3,7 @@ import icons { Icon }
 import widgets/toasts
 import ../draft
 import ../rules/budget
-import ../rules/notes
+import ../rules/unsubscribing
 
 pub view UnsubscribeWarnings() {
   <AddressWarning/>
@@ -11,7 +11,7 @@ pub view UnsubscribeWarnings() {
 }
 
 view AddressWarning() {
-  if notes.lacks_way_out(draft.current.rows) {
+  if unsubscribing.lacks_way_out(draft.current.rows) {
     <div class="alarm" role="alert">
       <Icon name={icons.triangle_alert}/>
       <p>
