@@ -2,24 +2,10 @@
 // Address may be used for one.
 import unicode
 
-part address_proofs
+part merge_tags, address_proofs
 
-// The last two begin a mailing service's merge tag, such as *|UNSUB|*, which the service replaces
-// with each reader's own link.
-const safe_starts: List<Text> = ["https://", "http://", "mailto:", "tel:", "*|", `{{`]
-
-const merge_tags: List<(Text, Text)> = [("*|", "|*"), (`{{`, `}}`), (`{{{`, `}}}`)]
-
-// Other services' tags, which are only known as a whole address. In one that `is_roomy`, the name
-// may have dots in it, and a space on either side.
-table LoneTag   | opening: Str | closing: Str | is_roomy: Bool {
-  braces        | `{{`         | `}}`         | true
-  brace_percent | `{%`         | `%}`         | true
-  brace_dollar  | `{$`         | `}`          | false
-  percent       | "%"          | "%"          | false
-  percents      | "%%"         | "%%"         | false
-  squares       | "[["         | "]]"         | false
-}
+const schemes: List<Text> = ["https://", "http://", "mailto:", "tel:"]
+const safe_starts: List<Text> = schemes + InlineTag.all.map(tag => "{tag.opening}")
 
 // These come along when an address is copied out of a sentence.
 const typographic_marks: List<Text> = ["“", "”", "„", "‘", "’", "«", "»", "…", "–", "—"]
@@ -27,7 +13,7 @@ const typographic_marks: List<Text> = ["“", "”", "„", "‘", "’", "«", 
 pub type Address { pub readonly text: Text }
   // No link can run a script.
   claim not @text.starts_with("javascript:") and not @text.starts_with("data:")
-  claim is_name_in_brackets(@text) or any start in safe_starts { @text.starts_with(start) }
+  claim is_name_in_brackets(@text) or any start in allowed_starts() { @text.starts_with(start) }
   // An address can't forge a footnote, either on a line of its own or further along the same one.
   claim every byte in @text.bytes { byte >= ' ' }
   claim every character in @text.chars { character == ' ' or not character.is_space() }
@@ -55,31 +41,6 @@ pub fn Address.read(typed: Str) -> Address? {
   if leads_somewhere(text) { Address { text } } else { none }
 }
 
-fn is_lone_tag(text: Str) -> Bool {
-  claim result == is_name_in_brackets(text)
-
-  LoneTag.all.any(tag => tag.matches(text))
-}
-
-fn LoneTag.matches(self, text: [u8]) -> Bool {
-  claim result
-    == if @is_roomy {
-      is_dotted_name_in(text, @opening, @closing)
-    } else {
-      is_name_in(text, @opening, @closing) and not text.has('.')
-    }
-
-  var from = @opening.size, to = text.size - @closing.size
-  if not (from < to and text.starts_with(@opening) and text.ends_with(@closing)) { return false }
-  if @is_roomy and text[from] == ' ' { from += 1 }
-  if @is_roomy and text[to - 1] == ' ' { to -= 1 }
-  from < to
-    and text[from..to].any(byte => byte != '.')
-    and text[from..to].all(
-      it => it is 'a'..='z' | 'A'..='Z' | '0'..='9' | '_' or (@is_roomy and it == '.')
-    )
-}
-
 // Text that's pasted can bring along a space or a line end that isn't ASCII's, or can't be seen.
 fn has_gap(text: Str) -> Bool {
   claim if is_one_word(text) { not result }
@@ -91,13 +52,13 @@ fn has_gap(text: Str) -> Bool {
 
 // Whether it names a site, a mailbox or a number, or has a merge tag that will become one.
 fn leads_somewhere(text: Str) -> Bool {
-  claim every tag in merge_tags {
-    if result and text.starts_with(tag.0) { text.contains(tag.1) }
+  claim every tag in InlineTag.all {
+    if result and text.starts_with(tag.opening) { text.contains(tag.closing) }
   }
 
-  if not merge_tags.all(tag => is_closed(text, tag.0, tag.1)) { return false }
+  if not are_tags_closed(text) { return false }
   place = place_in(text)
-  if merge_tags.any(tag => place.contains(tag.0)) { return true }
+  if has_inline_tag(place) { return true }
 
   // A message with no mailbox is one for the reader to send to a friend.
   if text.starts_with("mailto:") { return place.is_empty() or place.split(',').all(is_mailbox) }
@@ -107,16 +68,8 @@ fn leads_somewhere(text: Str) -> Bool {
 
 // What's between the scheme and any path, query or fragment.
 fn place_in(text: Str) -> Str {
-  if text.starts_with("*|") or text.starts_with(`{{`) { return text }
+  if starts_with_inline_tag(text) { return text }
   (text.cut(':').1 else "").trim_prefix("//").cut_in(ascii_set("/?#")).0
-}
-
-fn is_closed(text: Str, opening: Str, closing: Str) -> Bool {
-  require not opening.is_empty()
-  claim if result and text.starts_with(opening) { text.contains(closing) }
-
-  rest = text.cut_text(opening).1 else return true
-  rest.split_text(opening).all(tag => tag.contains(closing) and not tag.starts_with(closing))
 }
 
 fn is_mailbox(place: Str) -> Bool {

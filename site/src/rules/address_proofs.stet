@@ -3,12 +3,15 @@
 // that one slip can't change both.
 part of address
 
+// The last two open a merge tag.
+spec fn allowed_starts() -> List<Text> { ["https://", "http://", "mailto:", "tel:", "*|", `{{`] }
+
 // A link leads to what was typed. Only a scheme is ever added, or put in lower case.
 spec fn stands_for(address: Str, typed: Str) -> Bool {
   (address == typed and is_name_in_brackets(typed))
     or address == "https://{typed}"
     or address == "mailto:{typed}"
-    or any start in safe_starts {
+    or any start in allowed_starts() {
       start.size < typed.size
         and typed.bytes[..start.size].lower_ascii() == start.bytes
         and address.bytes == start.bytes + typed.bytes[start.size..]

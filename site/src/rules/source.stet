@@ -1,6 +1,6 @@
 // Where a picture comes from. It's the one thing that an export loads, so only a Source may be used
 // for one.
-import ./address { Address }
+import ./address { Address, has_inline_tag }
 
 const scheme = "https://"
 
@@ -17,7 +17,7 @@ pub fn Source.read(typed: Str) -> Source? {
   }
 
   text = (try Address.read(typed)).text
-  if not text.starts_with(scheme) or text.contains("*|") or text.contains(`{{`) { return none }
+  if not text.starts_with(scheme) or has_inline_tag(text) { return none }
 
   rest = text.bytes[scheme.size..]
   end_of_site = try rest.find_in(ascii_set("/?#"))
