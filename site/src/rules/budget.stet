@@ -19,11 +19,11 @@ pub fn saving_from_merging(issue: Newsletter, size: Size) -> Saving {
 
 // The lowest place to move the unsubscribe row up to, at which both editions would keep all of it.
 pub fn safe_place_for_unsubscribe(issue: Newsletter) -> Size? {
-  html = compose(issue).html
+  editions = compose(issue)
   id = issue.rows.unsubscribe_id()
   for position in reverse 0..issue.rows.unsubscribe_position() {
     // A row's markup is the same wherever it stands, so most places are ruled out without trying.
-    if html.start_of(position + 1) + html.size_of(id) > issue.limit { continue }
+    if editions.start_of_row(position) + editions.html.size_of(id) > issue.limit { continue }
 
     var moved = copy issue
     moved.rows.move(id, position)

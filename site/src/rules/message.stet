@@ -135,6 +135,31 @@ fn write(markup: Markup) -> Piece {
   Piece { rows: markup.rows, text: tokens.write(markup.tokens) }
 }
 
+// The start of the frame comes before the rows, in `markup` and in the HTML's pieces.
+fn piece_of_row(position: Size) -> Size { position + 1 }
+
+pub fn Message.row_count(self) -> Size { @sections.size }
+
+pub fn Message.tokens_of_row(self, position: Size) -> [Token] {
+  require position < @row_count()
+
+  @markup[piece_of_row(position)].tokens
+}
+
+// How many bytes of the HTML come before this row.
+pub fn Message.start_of_row(self, position: Size) -> Size {
+  require position < @row_count()
+
+  @html.start_of(piece_of_row(position))
+}
+
+// Something follows every row, if only the end of the frame.
+pub fn Message.end_of_row(self, position: Size) -> Size {
+  require position < @row_count()
+
+  @html.start_of(piece_of_row(position) + 1)
+}
+
 pub fn Message.loses_unsubscribe(self, limit: Limit) -> Bool {
   // There's a warning unless a reader of either edition gets the whole unsubscribe block.
   claim result

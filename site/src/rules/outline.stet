@@ -1,10 +1,8 @@
 // Nests a row's tokens into the tree that the preview draws, so that the preview has the export's
 // own tables and styles, and finds the letter at which the limit cuts it off.
 import ./address { Address }
-import ./edition { Edition, joined }
+import ./fates { Fate }
 import ./items { Wording }
-import ./message { Message }
-import ./newsletter { Limit }
 import ./source { Source }
 import ./tokens { Attribute, Figure, Tag, Token, escape, escaped, write_token, written_token }
 
@@ -21,51 +19,6 @@ pub type Shown =
   | words(Text)
   | lost_words(Text)
   | cut
-
-// What the limit does to a row. The one that's `cut` keeps that many bytes, and shows the mark.
-pub type Fate = kept | cut(Int) | lost
-
-// A cut in the frame is marked in the nearest row.
-pub fn fate_of_row(html: Edition, position: Size, limit: Limit) -> Fate {
-  require position + 2 < html.pieces.size
-
-  claim never panics
-
-  // A row is shown whole only if all of it arrives, and as lost only if none of it does.
-  claim match result {
-    :kept => joined(html.pieces[..position + 2]).size <= limit
-    :cut(room) => joined(html.pieces[..position + 1]).size + room == limit
-    :lost => joined(html.pieces[..position + 1]).size > limit
-  }
-
-  (start, end) = (html.start_of(position + 1), html.start_of(position + 2))
-  is_last = html.pieces[position + 2].rows.is_empty()
-  if limit >= (if is_last { html.byte_count() } else { end }) { return :kept }
-  if limit >= start or position == 0 { :cut(limit - start) } else { :lost }
-}
-
-// An export that's over the limit has its mark in exactly one row, and one that fits has none.
-pub proof fn one_row_is_cut(message: Message, limit: Limit) {
-  spec count = message.markup.size - 2
-  claim (limit < message.html.text.size)
-    == any position in 0..count { fate_of_row(message.html, position, limit) is :cut(_) }
-  claim every later in 0..count {
-    every earlier in 0..later {
-      fate_of_row(message.html, earlier, limit) is :kept
-        or fate_of_row(message.html, later, limit) is :lost
-    }
-  }
-
-  cut_comes_before_loss(message, limit, count - 1)
-}
-
-proof fn cut_comes_before_loss(message: Message, limit: Limit, last: Size) {
-  require last < message.markup.size - 2
-  claim fate_of_row(message.html, last, limit) is :kept
-    or any position in 0..=last { fate_of_row(message.html, position, limit) is :cut(_) }
-
-  if last > 0 { cut_comes_before_loss(message, limit, last - 1) }
-}
 
 pub fn of(row: [Token], fate: Fate) -> List<Shown> {
   var builder = Builder { fate }

@@ -1,6 +1,7 @@
 import html
 import sim
-import ./message { compose }
+import ./fates { fate_of_row }
+import ./message { Message, compose }
 import ./newsletter { Limit, Newsletter }
 import ./recipes { Recipe }
 import ./samples
@@ -42,8 +43,8 @@ fn without_unfinished(markup: Str, start: Ascii, end: Ascii) -> Str {
 // The preview has one mark, where the export's words really stop, and shows the rest as lost.
 fn check_mark(editions: Message, limit: Limit) {
   var shown = List<Shown>()
-  for position in 0..editions.markup.size - 2 {
-    shown += of(editions.markup[position + 1].tokens, fate_of_row(editions.html, position, limit))
+  for position in 0..editions.row_count() {
+    shown += of(editions.tokens_of_row(position), fate_of_row(editions, position, limit))
   }
 
   export = editions.html.text

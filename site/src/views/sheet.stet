@@ -1,7 +1,8 @@
 // The HTML edition, as a mail program would show it.
 import browser
 import ../draft
-import ../rules/outline { Element, Fate, Shown }
+import ../rules/fates { Fate, fate_of_row }
+import ../rules/outline { Element, Shown }
 import ../rules/styles
 import ../rules/tokens { Token }
 import ./cut_mark { CutMark }
@@ -17,8 +18,8 @@ pub view Sheet(is_narrow: Bool) {
       for index, row in draft.current.rows.all {
         <SheetRow
           id={row.id}
-          tokens={draft.editions.markup[index + 1].tokens}
-          fate={outline.fate_of_row(draft.editions.html, index, draft.current.limit)}
+          tokens={draft.editions.tokens_of_row(index)}
+          fate={fate_of_row(draft.editions, index, draft.current.limit)}
         />
       }
     </table>
