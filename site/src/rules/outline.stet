@@ -9,8 +9,10 @@ import ./tokens { Attribute, Figure, Tag, Token, escape, escaped, write_token, w
 pub data Element { tag: Tag, style: Text, children: List<Shown> = [] }
 pub data Anchor { address: Text, style: Text, children: List<Shown> }
 
-// A picture whose fate is `cut` is lost, and has the mark at its top.
-pub data ShownPicture { source: Source, description: Text, style: Text, fate: Fate }
+// A picture is lost whole. If the limit falls in it or just before it, the mark is at its top.
+pub type Arrival = whole | lost_under_mark | lost
+
+pub data ShownPicture { source: Source, description: Text, style: Text, arrival: Arrival }
 
 pub type Shown =
   | element(Element)
@@ -21,7 +23,13 @@ pub type Shown =
   | cut
 
 pub fn of(row: [Token], fate: Fate) -> List<Shown> {
-  var builder = Builder { fate }
+  mark: Mark = match fate {
+    :kept => :out_of_reach
+    :cut(room) => :ahead(room)
+    :lost => :behind
+  }
+
+  var builder = Builder { mark }
   for token in row { builder.read(token) }
 
   builder.open[0].children
@@ -30,9 +38,13 @@ pub fn of(row: [Token], fate: Fate) -> List<Shown> {
 // The sheet, the row and the row's own cell.
 const depth_of_cell = 3
 
-// `open` has the elements that haven't been closed, and `fate` is that of the tokens still to come.
+// Where the mark is, as seen from the next token. One that's `ahead` is that many bytes on. A row
+// that's kept never reaches it, and a row that's lost starts with it behind.
+type Mark = out_of_reach | ahead(Int) | behind
+
+// `open` has the elements that haven't been closed.
 type Builder {
-  fate: Fate,
+  mark: Mark,
   open: List<Element> = [Element { tag: :table, style: "" }],
   is_for_outlook: Bool = false,
 }
@@ -49,51 +61,51 @@ fn Builder.read(edit self, token: Token) {
     else => {}
   }
 
-  if @fate is :cut(room) { @fate = :cut(room - write_token(token).size) }
+  if @mark is :ahead(room) { @mark = :ahead(room - write_token(token).size) }
 }
 
 fn Builder.add(edit self, shown: Shown) { @open[@open.size - 1].children.push(shown) }
 
 fn Builder.close(edit self) {
   // If the row loses only tags, the mark goes after its last words.
-  if @open.size == depth_of_cell and @fate is :cut(_) { @add(:cut) }
+  if @open.size == depth_of_cell and @mark is :ahead(_) { @add(:cut) }
 
   closed = @open.pop() else panic("a tag is opened before it's closed")
   @add(:element(closed))
 }
 
 fn Builder.add_wording(edit self, wording: Wording, style: Str) {
-  kept = match @fate {
-    :kept => wording.words.size
-    :cut(room) => size_within(wording, style, room)
-    :lost => 0
+  kept = match @mark {
+    :out_of_reach => wording.words.size
+    :ahead(room) => size_within(wording, style, room)
+    :behind => 0
   }
 
   var children = List<Shown>()
   if kept > 0 { children.push(:words(wording.words[..kept])) }
   if kept < wording.words.size {
-    if @fate is :cut(_) { children.push(:cut) }
+    if @mark is :ahead(_) { children.push(:cut) }
     children.push(:lost_words(wording.words[kept..]))
-    @fate = :lost
+    @mark = :behind
   }
 
   @add_linked(wording.link, style, children)
 }
 
 fn Builder.add_picture(edit self, figure: Figure, link_style: Str) {
-  fate: Fate = if @fate is :cut(room) and is_within(figure, link_style, room) {
-    :kept
-  } else {
-    @fate
+  arrival: Arrival = match @mark {
+    :out_of_reach => :whole
+    :ahead(room) => if is_within(figure, link_style, room) { :whole } else { :lost_under_mark }
+    :behind => :lost
   }
 
-  if fate is not :kept { @fate = :lost }
+  if arrival is :lost_under_mark { @mark = :behind }
 
   picture = ShownPicture {
     source: figure.source,
     description: figure.alt(),
     style: as_style(figure.attributes),
-    fate,
+    arrival,
   }
 
   @add_linked(figure.link(), link_style, [:picture(picture)])

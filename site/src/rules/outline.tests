@@ -14,8 +14,8 @@ fn text_of(nodes: [Shown], shows_lost: Bool = false) -> Text {
       :anchor(it) => text_of(it.children, shows_lost)
       :picture(it) => {
         picture = "⟪{it.description}@{it.source.text}⟫"
-        shown = if it.fate is :kept or shows_lost { picture } else { "" }
-        if it.fate is :cut(_) { "✂{shown}" } else { shown }
+        shown = if it.arrival is :whole or shows_lost { picture } else { "" }
+        if it.arrival is :lost_under_mark { "✂{shown}" } else { shown }
       }
       :words(words) => words
       :lost_words(words) => if shows_lost { words } else { "" }

@@ -6,8 +6,8 @@ import ./cut_mark { CutMark }
 
 pub view SheetPicture(it: ShownPicture, ...span) {
   <span class="picture" ...>
-    if it.fate is :cut(_) { <CutMark is_on_top/> }
-    <span class="face" class.lost={it.fate is not :kept}>
+    if it.arrival is :lost_under_mark { <CutMark is_on_top/> }
+    <span class="face" class.lost={it.arrival is not :whole}>
       if draft.shows_pictures {
         <Loaded it={it} key={it.source.text}/>
       } else {
