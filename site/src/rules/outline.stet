@@ -4,7 +4,7 @@ import ./address { Address }
 import ./fates { Fate }
 import ./items { Wording }
 import ./source { Source }
-import ./tokens { Attribute, Figure, Tag, Token, escape, escaped, write_token, written_token }
+import ./tokens { Attribute, Figure, Tag, Token, is_within, size_within, write_token }
 
 pub data Element { tag: Tag, style: Text, children: List<Shown> = [] }
 pub data Anchor { address: Text, style: Text, children: List<Shown> }
@@ -115,64 +115,6 @@ fn Builder.add_linked(edit self, link: Address?, style: Str, take children: List
   match link {
     some(address) => @add(:anchor(Anchor { address: address.text, style, children }))
     none => for child in children { @add(child) }
-  }
-}
-
-// Whether all of a picture's own tag is in the first `room` bytes of its markup.
-fn is_within(figure: Figure, link_style: Str, room: Int) -> Bool {
-  spec markup = written_token(:picture(figure, link_style))
-  spec tag = tokens.written_figure(figure)
-  spec start = if figure.link() is none { 0 } else { markup.size - "</a>".size - tag.size }
-  claim appears_at(markup, tag, start) and result == (start + tag.size <= room)
-
-  end_tag = if figure.link() is none { "" } else { "</a>" }
-  write_token(:picture(figure, link_style)).size - end_tag.size <= room
-}
-
-// How much of the words is in the first `room` bytes of their markup, in whole characters.
-fn size_within(wording: Wording, style: Str, room: Int) -> Size {
-  claim result <= wording.words.size and wording.words.is_boundary(result)
-  claim every end in 1..=wording.words.size {
-    if wording.words.is_boundary(end) {
-      (end <= result) == (bytes_through(wording, style, end) <= room)
-    }
-  }
-
-  end_tag = if wording.link is none { "" } else { "</a>" }
-  var used = write_token(:wording(wording, style)).size - escape(wording.words).size - end_tag.size
-  var size = 0
-  proof more_words_take_more_bytes(wording, style)
-  for character in wording.words.chars {
-    invariant _rest.bytes == wording.words.bytes[size..]
-    invariant used == bytes_through(wording, style, size) and (size == 0 or used <= room)
-
-    spec next = size + "{character}".size
-    prove every inside in size + 1..next { not wording.words.is_boundary(inside) }
-    prove escaped(wording.words.bytes[size..])
-      == escaped("{character}".bytes) + escaped(wording.words.bytes[next..])
-    used += escape("{character}").size
-    if used > room { break }
-    size += "{character}".size
-  }
-
-  size
-}
-
-// How many bytes of a wording's markup it takes to show its words as far as `end`.
-spec fn bytes_through(wording: Wording, style: Str, end: Int) -> Int {
-  require 0 <= end <= wording.words.size
-
-  end_tag = if wording.link is none { "" } else { "</a>" }
-  written_token(:wording(wording, style)).size
-    - escaped(wording.words.bytes[end..]).size
-    - end_tag.size
-}
-
-proof fn more_words_take_more_bytes(wording: Wording, style: Str) {
-  claim every far in 0..=wording.words.size {
-    every near in 0..=far {
-      bytes_through(wording, style, near) <= bytes_through(wording, style, far)
-    }
   }
 }
 

@@ -3,6 +3,8 @@ import ./address { Address }
 import ./items { Wording }
 import ./source { Source }
 
+part fitting
+
 // There's no `a` or `href` here, so the only way to write a link is with a Wording. Nor is there an
 // `img` or a `src`, so the only way to load anything is with a Figure.
 pub type Tag = html | head | meta | body | table | tr | td | div | h1 | h2 | h3 | p | ul | li | b
@@ -78,11 +80,13 @@ pub fn write_token(token: Token) -> Text {
   }
 }
 
+const link_end = "</a>"
+
 fn write_link(link: Address?, style: Str, take inside: Text) -> Text {
   claim result.bytes == linked(link, style.bytes, inside.bytes)
 
   address = link else return inside
-  "<a href=\"{escape(address.text)}\" style=\"{escape(style)}\">{inside}</a>"
+  "<a href=\"{escape(address.text)}\" style=\"{escape(style)}\">{inside}{link_end}"
 }
 
 fn write_figure(figure: Figure) -> Text {
