@@ -30,6 +30,20 @@ pub fn blank_block(kind: Kind) -> Block {
 
 pub fn blank_columns() -> Body { :columns(Columns(:halves, [])) }
 
+// Whether a block's main field gets the caret as the block is opened. That's when the field is
+// empty, except that a story may well have no title, so all of a story has to be.
+pub fn wants_caret(block: Block) -> Bool {
+  match block {
+    :heading(heading) => heading.title.is_empty()
+    :story(story) => story == Story {}
+    :picture(picture) => picture.address.is_empty()
+    :button(button) => button.label.is_empty()
+    :list(lines) => lines.text.is_empty()
+    :quote(quote) => quote.words.is_empty()
+    :divider => false
+  }
+}
+
 pub fn kind_of(block: Block) -> Kind {
   match block {
     :heading(_) => :heading

@@ -1,26 +1,50 @@
 // The fields of each kind of block.
 import ../rules/blocks { Block, Button, Heading, Picture, Quote, Story, Unsubscribe, Width }
+import ../rules/kinds
 import ./fields { AddressField, LineField, SourceField }
 import ./prose_field { ProseField }
 
+// Each kind of block passes `wants_caret` on to its main field, where draft.offer_caret finds it.
 pub view BlockFields(block: Block, on.change: Block) {
+  live wants_caret = kinds.wants_caret(block)
+
   match block {
-    :heading(heading) => <HeadingFields heading={heading} on.change={on.change(:heading(value))}/>
-    :story(story) => <StoryFields story={story} on.change={on.change(:story(value))}/>
+    :heading(heading) => <HeadingFields
+      heading={heading}
+      wants_caret={@wants_caret}
+      on.change={on.change(:heading(value))}
+    />
+    :story(story) => <StoryFields
+      story={story}
+      wants_caret={@wants_caret}
+      on.change={on.change(:story(value))}
+    />
     :list(lines) => <ProseField
       label="One item to a line"
       content={lines}
-      is_main
+      wants_caret={@wants_caret}
       on.change={on.change(:list(value))}
     />
-    :quote(quote) => <QuoteFields quote={quote} on.change={on.change(:quote(value))}/>
-    :button(button) => <ButtonFields button={button} on.change={on.change(:button(value))}/>
+    :quote(quote) => <QuoteFields
+      quote={quote}
+      wants_caret={@wants_caret}
+      on.change={on.change(:quote(value))}
+    />
+    :button(button) => <ButtonFields
+      button={button}
+      wants_caret={@wants_caret}
+      on.change={on.change(:button(value))}
+    />
     :divider => {}
-    :picture(picture) => <PictureFields picture={picture} on.change={on.change(:picture(value))}/>
+    :picture(picture) => <PictureFields
+      picture={picture}
+      wants_caret={@wants_caret}
+      on.change={on.change(:picture(value))}
+    />
   }
 }
 
-view HeadingFields(heading: Heading, on.change: Heading) {
+view HeadingFields(heading: Heading, wants_caret: Bool, on.change: Heading) {
   <LineField
     label="Small line above"
     example="Optional"
@@ -30,7 +54,7 @@ view HeadingFields(heading: Heading, on.change: Heading) {
   <LineField
     label="Title"
     text={heading.title}
-    is_main
+    wants_caret={wants_caret}
     on.change={on.change(Heading { ..heading, title: value })}
   />
   <label>
@@ -44,7 +68,7 @@ view HeadingFields(heading: Heading, on.change: Heading) {
   </label>
 }
 
-view StoryFields(story: Story, on.change: Story) {
+view StoryFields(story: Story, wants_caret: Bool, on.change: Story) {
   <LineField
     label="Small line above"
     example="Optional, such as a date"
@@ -54,7 +78,7 @@ view StoryFields(story: Story, on.change: Story) {
   <LineField
     label="Title"
     text={story.title}
-    is_main={story == Story {}}
+    wants_caret={wants_caret}
     on.change={on.change(Story { ..story, title: value })}
   />
   <ProseField
@@ -64,11 +88,11 @@ view StoryFields(story: Story, on.change: Story) {
   />
 }
 
-view QuoteFields(quote: Quote, on.change: Quote) {
+view QuoteFields(quote: Quote, wants_caret: Bool, on.change: Quote) {
   <LineField
     label="What was said"
     text={quote.words}
-    is_main
+    wants_caret={wants_caret}
     on.change={on.change(Quote { ..quote, words: value })}
   />
   <LineField
@@ -79,11 +103,11 @@ view QuoteFields(quote: Quote, on.change: Quote) {
   />
 }
 
-view ButtonFields(button: Button, on.change: Button) {
+view ButtonFields(button: Button, wants_caret: Bool, on.change: Button) {
   <LineField
     label="Words on the button"
     text={button.label}
-    is_main
+    wants_caret={wants_caret}
     on.change={on.change(Button { ..button, label: value })}
   />
   <AddressField
@@ -93,9 +117,10 @@ view ButtonFields(button: Button, on.change: Button) {
   />
 }
 
-view PictureFields(picture: Picture, on.change: Picture) {
+view PictureFields(picture: Picture, wants_caret: Bool, on.change: Picture) {
   <SourceField
     typed={picture.address}
+    wants_caret={wants_caret}
     on.retype={on.change(Picture { ..picture, address: value })}
   />
   <LineField

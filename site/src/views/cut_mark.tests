@@ -16,8 +16,8 @@ test "the cut is marked at the letter, in the preview and in the HTML" {
   expect tab.count(css(".lost-row")) == 3
 
   tab.click("HTML")
-  expect tab.has_text(css(".source .lost"), "spawn. Children")
-  expect not tab.has_text(css(".source .lost"), "gspawn")
+  expect tab.has_text(css(".html-text .lost"), "spawn. Children")
+  expect not tab.has_text(css(".html-text .lost"), "gspawn")
 
   tab.click("Plain text")
   expect tab.count(css("#cut")) == 0

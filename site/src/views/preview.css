@@ -11,7 +11,7 @@
   background: var(--muted);
 }
 
-.source { min-height: 100%; background: var(--background) }
+.html-text { min-height: 100%; background: var(--background) }
 
 .typescript {
   width: min(80ch, 100% - 24px);

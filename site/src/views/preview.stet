@@ -13,7 +13,7 @@ table Form | label: Str {
   wide     | "Wide"
   narrow   | "Narrow"
   plain    | "Plain text"
-  source   | "HTML"
+  html     | "HTML"
 }
 
 var shown = if Window.size().0 < styles.sheet_width { Form.narrow } else { Form.wide }
@@ -45,7 +45,7 @@ pub view Preview() {
             :wide => <Icon name={icons.monitor}/>
             :narrow => <Icon name={icons.smartphone}/>
             :plain => <Icon name={icons.file_text}/>
-            :source => <Icon name={icons.code}/>
+            :html => <Icon name={icons.code}/>
           }
           {form.label}
         }
@@ -56,7 +56,7 @@ pub view Preview() {
       match @shown {
         :wide | :narrow => <Sheet is_narrow={@shown == :narrow}/>
         :plain => <PlainText/>
-        :source => <Source/>
+        :html => <HtmlText/>
       }
     </tabs.Panel>
   </section>
@@ -85,8 +85,8 @@ view PlainText() {
   </div>
 }
 
-view Source() {
-  <div class="source">
+view HtmlText() {
+  <div class="html-text">
     (kept, lost) = draft.editions.html.split_at(draft.current.limit)
     <code_view.Lines text={kept} language="html" title="The HTML edition" wrap/>
     if not lost.is_empty() {

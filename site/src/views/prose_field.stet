@@ -13,7 +13,7 @@ import ./fields { AddressField }
 // letters.
 var last_copied: Prose? = none
 
-pub view ProseField(label: Str, content: Prose, on.change: Prose, is_main: Bool = false) {
+pub view ProseField(label: Str, content: Prose, on.change: Prose, wants_caret: Bool = false) {
   var id = page.uuid()
   var lacks_selection = false
   var typing = Typing()
@@ -100,7 +100,7 @@ pub view ProseField(label: Str, content: Prose, on.change: Prose, is_main: Bool 
       <textarea
         id="prose-{@id}"
         value={@shown.text}
-        data-wants-caret={is_main and content.text.is_empty()}
+        data-wants-caret={wants_caret}
         on.pointerdown={@typing.notice(:pointer)}
         on.selectionchange={@typing.notice(:caret_at(selection().to))}
         on.beforeinput={@typing.before_input(selection())}
