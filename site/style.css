@@ -7,10 +7,13 @@
 
   /* The preview and the list of rows keep this much, whatever is above them. */
   --least-height: max(50dvh + 1px, 220px);
+
+  /* The Write and Preview tabs are this high, with the line along their top. */
+  --tabs-height: 47px;
 }
 
 /* What's scrolled into view stays clear of the Write and Preview tabs. */
-:root:has(.sides) { scroll-padding-bottom: 47px }
+:root:has(.sides) { scroll-padding-bottom: var(--tabs-height) }
 
 /* Rows, and the blocks in a column, are both sortable lists of cards. */
 .cards { display: grid; grid-template-columns: minmax(0, 1fr); gap: 8px }

@@ -9,6 +9,7 @@ import widgets/tooltips
 import ./draft
 import ./views/preview { Preview }
 import ./views/row_list { RowList }
+import ./views/side_tabs { SideTabs }
 import ./views/top_bar { TopBar }
 import ./views/warnings { UnsubscribeWarnings }
 
@@ -72,14 +73,5 @@ view OneAtATime() {
       :preview => <Preview/>
     }
   </tabs.Panel>
-  <tabs.Tabs
-    id="sides"
-    class="sides"
-    aria-label="Show"
-    items={draft.Side.all}
-    selected={draft.side}
-    on.select={draft.turn_to(value)}
-  >
-    view label(side) { {side.label} }
-  </tabs.Tabs>
+  <SideTabs id="sides"/>
 }

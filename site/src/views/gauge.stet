@@ -3,14 +3,14 @@ import icons { Icon }
 import ../draft
 import ../rules/budget
 import ../rules/newsletter { Limit, gmail_limit }
-import ./cut_mark
+import ./stage
 
 live size = draft.editions.html.byte_count()
 live limit = draft.current.limit
 
 fn set_limit(bytes: Limit) {
   draft.change(it => it.limit = bytes, burst: :limit)
-  cut_mark.scroll_to_mark()
+  stage.scroll_to_mark()
 }
 
 pub view Gauge() {

@@ -3,14 +3,6 @@
 .bar :global([role=tablist]) { flex: auto; margin: 0 0 -1px; padding-inline: 20px }
 .bar label { align-self: center; margin: 0; padding: 6px 20px; font-size: 12.5px }
 
-.stage {
-  flex: 1 0 var(--least-height);
-  margin: 0;
-  padding: 0;
-  overflow: auto;
-  background: var(--muted);
-}
-
 .html-text { min-height: 100%; background: var(--background) }
 
 .typescript {

@@ -7,6 +7,7 @@ import ../rules/styles
 import ./cut_mark { CutMark }
 import ./gauge { Gauge }
 import ./sheet { Sheet }
+import ./stage { Stage }
 import ./warnings { UnsubscribeWarnings }
 
 table Form | label: Str {
@@ -24,7 +25,7 @@ fn show(form: Form) {
   if form is :wide | :narrow and draft.open_row is some(id) {
     Window.scroll_into_view("shown-{id}")
   } else {
-    cut_mark.scroll_to_mark()
+    stage.scroll_to_mark()
   }
 }
 
@@ -52,13 +53,13 @@ pub view Preview() {
       </tabs.Tabs>
       if @shown is :wide | :narrow { <PictureSwitch/> }
     </div>
-    <tabs.Panel id="forms" class="stage" key={@shown}>
+    <Stage id="forms" key={@shown}>
       match @shown {
         :wide | :narrow => <Sheet is_narrow={@shown == :narrow}/>
         :plain => <PlainText/>
         :html => <HtmlText/>
       }
-    </tabs.Panel>
+    </Stage>
   </section>
 }
 
