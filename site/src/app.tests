@@ -1,5 +1,5 @@
 import test_tabs { BrowserTab, css, open_tab }
-import ./helpers { set_limit, start_blank }
+import ./helpers { open_row, row_titles, set_limit, start_blank }
 
 with test_tabs
 
@@ -13,6 +13,27 @@ test "the example is shown in both editions, with the same links" {
   expect tab.has_text(css(".typescript"), "read our guide to saving seed [1] for next time.")
   expect tab.has_text(css(".typescript"), "Write to Tom [3]")
   expect tab.has_text(css(".typescript"), "[3] mailto:tom@alderlane.example")
+}
+
+test "the steps in README.md give the sizes and the warning that it says" {
+  tab = open_tab("/")
+  sizes = css(".html-size, .plain-size")
+  expect tab.texts(sizes) == ["6,941 bytes", "Plain text: 1,166 bytes"]
+  open_row(tab, "The Watering Can")
+  tab.type("Title", "The April Watering Can")
+  expect tab.texts(sizes) == ["6,947 bytes", "Plain text: 1,178 bytes"]
+
+  set_limit(tab, 6000)
+  expect tab.is_visible("947 over") and tab.texts(css(".sheet .kept")).last() == "Write to T"
+  expect tab.texts(css(".alarm strong")) == ["The unsubscribe block falls past the limit."]
+  tab.click("Move it above the cut")
+  expect row_titles(tab)[4].starts_with("You get this")
+  expect tab.is_visible("947 over") and tab.count(css(".alarm")) == 0
+
+  tab.click("Copy HTML")
+  expect tab.is_visible("Copied the HTML, 6,947 bytes.")
+  tab.click("Copy plain text")
+  expect tab.is_visible("Copied the plain text, 1,178 bytes.")
 }
 
 test "columns stand side by side when wide, and stack when narrow" {
