@@ -34,8 +34,7 @@ pub proof fn one_row_is_cut(message: Message, limit: Limit) {
     == any position in 0..count { fate_of_row(message, position, limit) is :cut(_) }
   claim every later in 0..count {
     every earlier in 0..later {
-      fate_of_row(message, earlier, limit) is :kept
-        or fate_of_row(message, later, limit) is :lost
+      fate_of_row(message, earlier, limit) is :kept or fate_of_row(message, later, limit) is :lost
     }
   }
 

@@ -18,4 +18,6 @@ pub view SideTabs(id: HtmlName) {
 }
 
 // How far down the window they start to cover the page, or none if they aren't there.
-pub fn top() -> F64? { document.query_selector(".sides")?.get_bounding_client_rect().top }
+pub fn top() -> F64? {
+  document.query_selector(".sides")?.get_bounding_client_rect().top
+}
